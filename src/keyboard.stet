@@ -1,0 +1,121 @@
+// Turns what each voice wants to play into note events. No other module can make an event, so this
+// one alone answers for every note's ending.
+import ./music { Degree, Octave, Pitch, Settings, Step, is_in_scale }
+
+pub type Velocity = Int where 1 <= it <= 127  // In MIDI, 0 would end the note.
+
+// `pid` and `name` say which process plays the note.
+pub data Note { octave: Octave, degree: Degree, velocity: Velocity, pid: Int, name: Text }
+
+// What a voice does at one step. With `hold`, its note may ring on.
+pub type Cue = strike(Note) | hold | silence
+
+// A note starts, or ends if `starts` is none. Voices count from 0.
+pub type Event {
+  pub readonly step: Step,
+  pub readonly voice: Size,
+  pub readonly pitch: Pitch,
+  pub readonly starts: Note?,
+}
+
+const longest_note = music.steps_per_beat
+
+// What one voice of a synthesizer is doing. It's confused for good if a note starts over another,
+// or if one ends that isn't sounding.
+pub spec type Synthesizer = silent | sounding(Int) | confused
+
+pub spec fn after_hearing(events: [Event], voice: Int) -> Synthesizer {
+  last = events.last() else return :silent
+  earlier = after_hearing(events[..events.size - 1], voice)
+  if last.voice != voice { return earlier }
+  match earlier {
+    :silent if last.starts is not none => :sounding(last.pitch)
+    :sounding(pitch) if last.starts is none and last.pitch == pitch => :silent
+    else => :confused
+  }
+}
+
+pub spec fn is_playable(settings: Settings, step: Int, event: Event) -> Bool {
+  event.step == step and event.voice < settings.voices and is_in_scale(settings, event.pitch)
+}
+
+data Held { pitch: Pitch, since: Step }
+
+spec fn as_heard(held: Held?) -> Synthesizer {
+  if held is some(note) { :sounding(note.pitch) } else { :silent }
+}
+
+// `score` is every event that has been returned so far.
+pub type Keyboard {
+  pub readonly settings: Settings,
+  held: List<Held?>,
+  pub readonly score: ProofOnly<List<Event>> = proof_only([]),
+}
+  claim @held.size == @settings.voices
+  claim every voice: Int {
+    after_hearing(@score, voice)
+      == if 0 <= voice < @held.size { as_heard(@held[voice]) } else { :silent }
+  }
+  claim every held in @held {
+    if held is some(note) { is_in_scale(@settings, note.pitch) }
+  }
+
+pub fn Keyboard.new(settings: Settings) -> Keyboard {
+  claim result.settings == settings and result.score.size == 0
+
+  Keyboard { settings, held: List<Held?>.filled(settings.voices, none) }
+}
+
+// Plays one step, given a cue for each voice.
+pub fn Keyboard.play(edit self, step: Step, cues: [Cue]) -> List<Event> {
+  require cues.size == @settings.voices
+  claim @score == old @score + result and @settings == old @settings
+  claim every event in result { is_playable(@settings, step, event) }
+  claim every voice, cue in cues {
+    match cue {
+      :strike(note) =>
+        after_hearing(@score, voice) == :sounding(@settings.pitch(note.octave, note.degree))
+      :silence => after_hearing(@score, voice) == :silent
+      :hold => after_hearing(@score, voice) != :confused
+    }
+  }
+
+  // Every ending comes first, so that two voices can share a channel and pass a pitch between them.
+  var events = List<Event>()
+  for voice, cue in cues {
+    held = @held[voice] else continue
+    if cue is not :hold or step - held.since >= longest_note { @release(step, voice, edit events) }
+  }
+
+  for voice, cue in cues {
+    if cue is :strike(note) { @press(step, voice, note, edit events) }
+  }
+
+  events
+}
+
+// Ends every note that's still sounding.
+pub fn Keyboard.finish(edit self, step: Step) -> List<Event> {
+  claim @score == old @score + result and @settings == old @settings
+  claim every event in result { is_playable(@settings, step, event) }
+  claim every voice: Int { after_hearing(@score, voice) == :silent }
+
+  @play(step, List<Cue>.filled(@settings.voices, :silence))
+}
+
+fn Keyboard.press(edit self, step: Step, voice: Size, note: Note, edit events: List<Event>) {
+  proved require voice < @held.size and @held[voice] is none
+
+  pitch = @settings.pitch(note.octave, note.degree)
+  event = Event { step, voice, pitch, starts: note }
+  @held[voice] = Held { pitch, since: step }
+  @score = proof_only(@score + [event])
+  events.push(event)
+}
+
+fn Keyboard.release(edit self, step: Step, voice: Size, edit events: List<Event>) {
+  held = @held[voice].take() else return
+  event = Event { step, voice, pitch: held.pitch, starts: none }
+  @score = proof_only(@score + [event])
+  events.push(event)
+}
