@@ -1,0 +1,69 @@
+// Follows each process from one reading to the next, to keep its phrase and measure its load.
+import ./music { Settings }
+import ./phrases { Phrase }
+import ./readings { Identity, Process, Reading }
+
+// Recent processor use, in thousandths of a core. More than a core counts as one.
+pub const full_load = 1000
+pub type Load = Int where 0 <= it <= full_load
+
+pub type Member {
+  identity: Identity,
+  name: Text,
+  twin: Size,
+  cpu_ms: Size,
+  pub readonly phrase: Phrase,
+  pub readonly load: Load,
+}
+
+// `members` has one for each process of the latest reading, in the same order.
+pub type Family { pub readonly members: List<Member>, read_at_ms: Size }
+
+pub fn Family.new() -> Family { Family { members: [], read_at_ms: 0 } }
+
+pub fn Family.update(edit self, settings: Settings, reading: Reading) {
+  claim @members.size == reading.processes.size
+
+  now_ms = settings.ms_at(reading.step)
+  known = Map.of(@members, member => (member.identity, member))
+  var members = List<Member>(), next_twins = Map<(Size, Text), Size>()
+  for at, process in reading.processes {
+    earlier = known.get(process.identity())
+    edit next_twin = next_twins.get_or_insert((process.parent, process.name), 0)
+
+    // A new name usually means that the process has become another program, by exec.
+    (twin, phrase) = if earlier is some(member) and member.name == process.name {
+      (member.twin, member.phrase)
+    } else if at == 0 {
+      (0, phrases.theme)
+    } else {
+      (next_twin, members[process.parent].phrase.varied(process.name, next_twin))
+    }
+
+    if at > 0 { next_twin = max(next_twin, twin + 1) }
+    load = if earlier is some(member) {
+      member.load_after(process, now_ms - @read_at_ms)
+    } else {
+      0
+    }
+
+    members.push(Member {
+      identity: process.identity(),
+      name: process.name,
+      twin,
+      cpu_ms: process.cpu_ms,
+      phrase,
+      load,
+    })
+  }
+
+  self = Family { members, read_at_ms: now_ms }
+}
+
+// Linux counts processor time in lumps of 10 ms, so the load is averaged over about a beat.
+fn Member.load_after(self, now: Process, elapsed_ms: Int) -> Load {
+  if elapsed_ms <= 0 { panic("each reading is at a later step than the last") }
+  used_ms = (now.cpu_ms - @cpu_ms).clamp(0, elapsed_ms)
+  latest = i128(used_ms) * full_load / elapsed_ms
+  (3 * @load + Int(latest)) / 4
+}

@@ -1,0 +1,48 @@
+import ./phrases { theme }
+import ./samples { c_major, process, reading }
+
+fn Family.phrases(self) -> List<Phrase> { @members.map(member => member.phrase) }
+
+test "each phrase is derived from the parent's" {
+  var family = Family.new()
+  family.update(c_major, reading(0, [process(2, "make"), process(3, "cc", parent: 1)]))
+  make = theme.varied("make", 0)
+  expect family.phrases() == [theme, make, make.varied("cc", 0)]
+}
+
+test "twins differ, and each keeps its phrase when the other exits" {
+  var family = Family.new()
+  family.update(c_major, reading(0, [process(2, "yes"), process(3, "yes")]))
+  expect family.phrases() == [theme, theme.varied("yes", 0), theme.varied("yes", 1)]
+  family.update(c_major, reading(1, [process(3, "yes"), process(4, "yes")]))
+  expect family.phrases() == [theme, theme.varied("yes", 1), theme.varied("yes", 2)]
+  family.update(c_major, reading(2, [process(5, "yes")]))
+  expect family.phrases() == [theme, theme.varied("yes", 0)]
+}
+
+test "a process that becomes another program takes that program's phrase" {
+  var family = Family.new()
+  family.update(c_major, reading(0, [process(2, "sh")]))
+  family.update(c_major, reading(1, [process(2, "yes")]))
+  expect family.phrases() == [theme, theme.varied("yes", 0)]
+}
+
+test "the load follows recent processor use" {
+  var family = Family.new()
+  for step in 0..32 {
+    half = Process { ..process(2, "half"), cpu_ms: 9000 + step * 125 / 2 }
+    threads = Process { ..process(3, "threads"), cpu_ms: step * 500 }
+    finished = Process { ..process(4, "finished"), cpu_ms: min(step, 4) * 125 }
+    family.update(c_major, reading(step, [half, threads, finished]))
+  }
+
+  // The average rounds down, so it settles 3 short.
+  expect family.members.map(member => member.load) == [0, 497, 997, 0]
+}
+
+test "a reused pid is a new process" {
+  var family = Family.new()
+  family.update(c_major, reading(0, [process(2, "yes")]))
+  family.update(c_major, reading(1, [Process { ..process(2, "yes"), started: 9, cpu_ms: 100 }]))
+  expect family.members[1].load == 0
+}

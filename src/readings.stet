@@ -1,0 +1,27 @@
+// What was seen of a process family at one moment. The music depends on nothing else.
+import ./music { Step }
+
+// Linux reuses a pid, but not within the clock tick at which its process `started`.
+pub data Identity { pid: Size, started: Size }
+
+pub data Process {
+  pid: Size,
+  started: Size,
+  parent: Size,  // the parent's position in the reading, or 0 for the shell itself
+  name: Text,
+  cpu_ms: Size,  // all the processor time that it has used
+  memory_kib: Size,
+  is_stopped: Bool = false,
+}
+
+pub fn Process.identity(self) -> Identity { Identity { pid: @pid, started: @started } }
+
+// The shell comes first, then its children from the oldest, then theirs, and so on.
+pub type Tree = List<Process>
+  where it.size > 0 and every at in 1..it.size { it[at].parent < at },
+    "must have the shell first, and each parent before its children"
+
+// There's always a step after a reading's, at which its notes can end.
+pub type ReadingStep = Step where it < music.last_step
+
+pub data Reading { step: ReadingStep, processes: Tree }

@@ -1,0 +1,17 @@
+// Processes and readings for tests.
+import ./music { Settings }
+import ./readings { Process, Reading, ReadingStep }
+
+pub const c_major = Settings { tempo: 120, key: :c, scale: :major, voices: 4 }
+
+// An idle, small process, whose parent is at that position in the reading.
+pub fn process(pid: Size, name: Str, parent: Size = 0) -> Process {
+  Process { pid, started: 1, parent, name, cpu_ms: 0, memory_kib: 1000 }
+}
+
+// A reading of a shell with these descendants.
+pub fn reading(step: ReadingStep, descendants: [Process]) -> Reading {
+  var processes: List<Process> = [process(1, "sh")]
+  processes.extend(descendants)
+  Reading { step, processes }
+}
