@@ -1,0 +1,78 @@
+// Turns readings into note events. It uses no clock, file or random numbers from outside, so a
+// performance and its replay get the same events from it.
+import ./family { Family }
+import ./keyboard { Cue, Event, Keyboard, after_hearing, is_playable }
+import ./music { Settings, Step, steps_per_bar }
+import ./readings { Identity, Reading, Tree }
+import ./seating
+import ./voices { Voice }
+
+// `leaders` says who led each voice at the latest reading, and `next_step` is the step after that.
+pub type Band {
+  pub readonly keys: Keyboard,
+  family: Family,
+  leaders: List<Identity?>,
+  pub readonly next_step: Step,
+}
+  claim @leaders.size == @keys.settings.voices
+
+pub fn Band.new(settings: Settings) -> Band {
+  claim result.keys.settings == settings and result.keys.score.size == 0
+
+  Band {
+    keys: Keyboard.new(settings),
+    family: Family.new(),
+    leaders: List<Identity?>.filled(settings.voices, none),
+    next_step: 0,
+  }
+}
+
+// Returns the events at the reading's step.
+pub fn Band.play(edit self, reading: Reading) -> List<Event> uses nothing {
+  require reading.step >= @next_step
+  claim @keys.score == old @keys.score + result and @keys.settings == old @keys.settings
+  claim every event in result { is_playable(@keys.settings, reading.step, event) }
+  claim every voice: Int { after_hearing(@keys.score, voice) != :confused }
+
+  processes = reading.processes
+  @family.update(@keys.settings, reading)
+  leaders = seating.choose_leaders(processes, @leaders)
+  ensemble = @gather(processes, leaders)
+  cues = ensemble.map(voice => cue_for(voice, reading.step))
+  @leaders = leaders.map(leader => leader.map(at => processes[at].identity()))
+  @next_step = reading.step + 1
+  @keys.play(reading.step, cues)
+}
+
+// Ends the performance, at the step after its last reading.
+pub fn Band.finish(edit self) -> List<Event> uses nothing {
+  claim @keys.score == old @keys.score + result and @keys.settings == old @keys.settings
+  claim every event in result { is_playable(@keys.settings, @next_step, event) }
+  claim every voice: Int { after_hearing(@keys.score, voice) == :silent }
+
+  @keys.finish(@next_step)
+}
+
+// Returns each voice with its processes added up, or none where it's free.
+fn Band.gather(self, processes: Tree, leaders: [Size?]) -> List<Voice?> {
+  claim result.size == leaders.size
+
+  members = @family.members
+  var ensemble = List<Voice?>.filled(leaders.size, none)
+  for number, leader in leaders {
+    at = leader else continue
+    is_new = @leaders[number] != processes[at].identity()
+    ensemble[number] = Voice.led_by(processes[at], members[at], is_new)
+  }
+
+  for at, number in seating.fold(processes, leaders) {
+    edit voice = ensemble[number] else panic("a process only folds into a voice that has a leader")
+    if not processes[at].is_stopped { voice.add(processes[at], members[at]) }
+  }
+
+  ensemble
+}
+
+fn cue_for(voice: Voice?, step: Step) -> Cue {
+  if voice is some(playing) { playing.cue(step % steps_per_bar) } else { :silence }
+}

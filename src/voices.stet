@@ -1,0 +1,71 @@
+// How the processes behind a voice shape its sound.
+import ./family { Load, Member, full_load }
+import ./keyboard { Cue, Note, Velocity }
+import ./music { Degree, Octave, steps_per_bar, steps_per_beat }
+import ./phrases { Density, Phrase, Position, min_density }
+import ./readings { Process }
+
+// A leader, and the totals of it and the processes that are folded into it. `is_new` is true at the
+// step when the leader takes the voice.
+pub type Voice {
+  pid: Size,
+  name: Text,
+  phrase: Phrase,
+  is_new: Bool,
+  load: Load = 0,
+  memory_kib: Size = 0,
+  process_count: Size = 0,
+}
+
+// The totals start empty, so `add` the leader too.
+pub fn Voice.led_by(leader: Process, member: Member, is_new: Bool) -> Voice {
+  Voice { pid: leader.pid, name: leader.name, phrase: member.phrase, is_new }
+}
+
+pub fn Voice.add(edit self, process: Process, member: Member) {
+  // Nothing beyond these totals would sound any different.
+  @load = min(@load + member.load, full_load)
+  @memory_kib = min(@memory_kib + process.memory_kib, deepest_kib)
+  @process_count += 1
+}
+
+// The square root lets a light load be heard.
+fn density_at(load: Load) -> Density { min(min_density + (load / 5).isqrt(), steps_per_bar) }
+
+const deepest_kib = 1_048_576
+
+// The register drops an octave for each eightfold growth, from 2 MiB to 1 GiB.
+table octave_at(memory_kib: Size) -> Octave {
+  0..=2047            => 5
+  2048..=16_383       => 4
+  16_384..=131_071    => 3
+  131_072..=1_048_575 => 2
+  else                => 1
+}
+
+pub proof fn more_memory_is_never_higher(less: Size, more: Size) {
+  claim if less <= more { octave_at(less) >= octave_at(more) }
+}
+
+pub proof fn more_load_is_never_sparser(less: Load, more: Load) {
+  claim if less <= more { density_at(less) <= density_at(more) }
+}
+
+// A voice is louder when it's busy, on a beat, and for each of up to eight folded processes.
+fn Voice.velocity(self, step: Position) -> Velocity {
+  accent = if step % steps_per_beat == 0 { 12 } else { 0 }
+  53 + @load * 32 / full_load + accent + 3 * min(@process_count, 9)
+}
+
+pub fn Voice.cue(self, step: Position) -> Cue {
+  // A new voice sounds at once, so that a brief command is heard.
+  density = if @is_new { steps_per_bar } else { density_at(@load) }
+  degree = @phrase.note_at(step, density) else return :hold
+  :strike(Note {
+    octave: octave_at(@memory_kib),
+    degree,
+    velocity: @velocity(step),
+    pid: @pid,
+    name: @name,
+  })
+}
