@@ -1,4 +1,5 @@
 // What was seen of a process family at one moment. The music depends on nothing else.
+import json { Json }
 import ./music { Step }
 
 // Linux reuses a pid, but not within the clock tick at which its process `started`.
@@ -25,3 +26,4 @@ pub type Tree = List<Process>
 pub type ReadingStep = Step where it < music.last_step
 
 pub data Reading { step: ReadingStep, processes: Tree }
+pub Reading is Json { is_saved = true }
