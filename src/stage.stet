@@ -1,0 +1,79 @@
+// Prints a band's events for the synthesizer, when they're due. A live performance and a replay
+// both go through here.
+import io
+import tasks
+import ./band { Band }
+import ./keyboard { Event }
+import ./music { Settings, Step }
+import ./readings { Reading }
+
+pub type Pace = in_time | at_once
+
+// The performance was told to end, by a signal.
+pub data Interrupted {}
+
+pub type Stage { band: Band, pace: Pace, began: MonotonicTime }
+
+// Runs a performance, and then ends the notes that are still sounding, even if `show` failed.
+pub fn perform<E>(settings: Settings, pace: Pace, show: fn(edit Stage) fails E) {
+  claim Stage.close called
+
+  var stage = Stage { band: Band.new(settings), pace, began: Clock.monotonic() }
+  show(edit stage) catch e {
+    stage.close() catch _ {}  // The first failure is the one to report.
+    fail e
+  }
+
+  stage.close()
+}
+
+pub fn Stage.next_step(self) -> Step { @band.next_step }
+
+fn Stage.time_until(self, step: Step) -> Duration {
+  @began + Duration.from_ms(@band.keys.settings.ms_at(step)) - Clock.monotonic()
+}
+
+pub fn Stage.wait_for(self, step: Step) {
+  if @pace is :at_once { return }
+  if tasks.sleep(max(@time_until(step), 0s)) is not :woke { fail Interrupted {} }
+}
+
+// A signal mustn't stop this print, or the endings that the band has handed over would be lost.
+pub fn Stage.play(edit self, reading: Reading) {
+  require reading.step >= @next_step()
+
+  events = @band.play(reading)
+  tasks.uncanceled(forever, () => @print(events))
+}
+
+fn Stage.close(edit self) {
+  claim Band.finish called
+
+  events = @band.finish()
+  tasks.uncanceled(forever, () => {
+    @wait_for(@next_step())
+    @print(events)
+  })
+}
+
+fn Stage.print(self, events: [Event]) {
+  if events.is_empty() { return }
+  io.write_stdout(events.map(event => line(@band.keys.settings, event)).join(""))
+}
+
+// Voices are printed from 1, as MIDI's channels are.
+fn line(settings: Settings, event: Event) -> Text {
+  (ms, voice) = (settings.ms_at(event.step), event.voice + 1)
+  note = event.starts else return "{ms} off {voice} {event.pitch}\n"
+  "{ms} on {voice} {event.pitch} {note.velocity} {note.pid} {one_word(note.name)}\n"
+}
+
+// A process chooses its own name, which mustn't be able to add a field or a line.
+fn one_word(name: Str) -> Text {
+  var word = ""
+  for char in name.chars {
+    word.push_char(if char is '!'..='~' { char } else { '_' })
+  }
+
+  if word.is_empty() { "_" } else { word }
+}
