@@ -1,5 +1,6 @@
 // Turns readings into note events. It uses no clock, file or random numbers from outside, so a
 // performance and its replay get the same events from it.
+import ./duets { Pipes }
 import ./family { Family }
 import ./keyboard { Cue, Event, Keyboard, after_hearing, is_playable }
 import ./music { Settings, Step, steps_per_bar }
@@ -37,8 +38,7 @@ pub fn Band.play(edit self, reading: Reading) -> List<Event> uses nothing {
   processes = reading.processes
   @family.update(@keys.settings, reading)
   leaders = seating.choose_leaders(processes, @leaders)
-  ensemble = @gather(processes, leaders)
-  cues = ensemble.map(voice => cue_for(voice, reading.step))
+  cues = cues_at(reading.step, @gather(processes, leaders))
   @leaders = leaders.map(leader => leader.map(at => processes[at].identity()))
   @next_step = reading.step + 1
   @keys.play(reading.step, cues)
@@ -73,6 +73,22 @@ fn Band.gather(self, processes: Tree, leaders: [Size?]) -> List<Voice?> {
   ensemble
 }
 
-fn cue_for(voice: Voice?, step: Step) -> Cue {
-  if voice is some(playing) { playing.cue(step % steps_per_bar) } else { :silence }
+fn cues_at(step: Step, ensemble: [Voice?]) -> List<Cue> {
+  claim result.size == ensemble.size
+
+  (in_bar, is_even_bar) = (step % steps_per_bar, step / steps_per_bar % 2 == 0)
+  parts = duets.cast(ensemble.map(voice => voice?.pipes else Pipes {}))
+  var cues = List<Cue>.filled(ensemble.size, :silence)
+  for number, seat in ensemble {
+    voice = seat else continue
+    match parts[number] {
+      none => cues[number] = voice.solo(in_bar)
+      some(part) => if part.has_even_bars == is_even_bar {
+        partner = ensemble[part.partner] else panic("a free voice has no pipes")
+        cues[number] = voice.answer(in_bar, partner)
+      }
+    }
+  }
+
+  cues
 }

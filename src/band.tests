@@ -69,3 +69,82 @@ test "a folded process makes its ancestor busier, deeper and louder" {
   expect after.pitch == before.pitch - 24
   expect after.starts?.velocity == (before.starts?.velocity else 0) + 3
 }
+
+fn writer() -> Process { Process { ..process(2, "yes"), writes: [77] } }
+fn reader() -> Process { Process { ..process(3, "cat"), reads: [77] } }
+
+// The steps and pitches in one half of a bar.
+fn half_bar(events: [Event], voice: Size, bar: Int, half: Int) -> List<(Int, Int)> {
+  notes(events, voice, bar)
+    .filter(note => note.step % 16 / 8 == half)
+    .map(note => (note.step % 8, Int(note.pitch)))
+}
+
+test "the ends of a pipe take turns, and each opens with the other's last notes" {
+  events = perform(c_major, _ => [writer(), reader()])
+  expect notes(events, 2, 2).is_empty() and notes(events, 1, 3).is_empty()
+  expect not half_bar(events, 2, 1, 1).is_empty() and not half_bar(events, 1, 2, 1).is_empty()
+  expect half_bar(events, 1, 2, 0) == half_bar(events, 2, 1, 1)
+  expect half_bar(events, 2, 3, 0) == half_bar(events, 1, 2, 1)
+  expect notes(events, 0, 2).size == 3 and notes(events, 0, 3).size == 3
+}
+
+test "a folded process's pipe is answered by its ancestor" {
+  events = perform(Settings { ..c_major, voices: 2 }, _ => [writer(), reader()])
+  expect notes(events, 0, 3).is_empty() and notes(events, 1, 2).is_empty()
+  expect not notes(events, 0, 2).is_empty() and not notes(events, 1, 3).is_empty()
+}
+
+test "holding both ends of a pipe joins a process to nobody" {
+  events = perform(c_major, _ => [Process { ..writer(), reads: [77] }, reader()])
+  expect notes(events, 1, 3).size == 3 and notes(events, 2, 2).size == 3
+}
+
+type Few = Size where it < 6
+
+// Few pids, names and pipes, so that they meet again from one reading to the next.
+data Sighting {
+  pid: Few,
+  parent: Few,
+  name: Few,
+  cpu_ms: Size,
+  memory_kib: Size,
+  is_stopped: Bool,
+  input: Few,
+  output: Few,
+}
+
+test "in any family, only processes that are running sound, each in one voice" (
+  settings: Settings,
+  moments: List<(u8, List<Sighting>)>,
+) {
+  var band = Band.new(settings), sounding = Map<Size, Int>()
+  for (gap, sightings) in moments {
+    var descendants = List<Process>()
+    for seen in sightings {
+      if descendants.any(other => other.pid == seen.pid + 2) { continue }
+      descendants.push(Process {
+        ..process(seen.pid + 2, "{seen.name}", parent: seen.parent % (descendants.size + 1)),
+        cpu_ms: seen.cpu_ms,
+        memory_kib: seen.memory_kib,
+        is_stopped: seen.is_stopped,
+        reads: [seen.input],
+        writes: [seen.output],
+      })
+    }
+
+    for event in band.play(reading(band.next_step + gap % 3, descendants)) {
+      if event.starts is some(note) {
+        sounding[event.voice] = note.pid
+      } else {
+        sounding.swap_remove(event.voice)
+      }
+    }
+
+    pids = sounding.values()
+    expect Set.of(pids).size == pids.size
+    expect pids.all(
+      pid => pid == 1 or descendants.any(each => each.pid == pid and not each.is_stopped)
+    )
+  }
+}

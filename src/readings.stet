@@ -13,6 +13,8 @@ pub data Process {
   cpu_ms: Size,  // all the processor time that it has used
   memory_kib: Size,
   is_stopped: Bool = false,
+  reads: List<Size> = [],  // the inode numbers of the pipes that it has open
+  writes: List<Size> = [],
 }
 
 pub fn Process.identity(self) -> Identity { Identity { pid: @pid, started: @started } }

@@ -1,4 +1,5 @@
 // How the processes behind a voice shape its sound.
+import ./duets { Pipes }
 import ./family { Load, Member, full_load }
 import ./keyboard { Cue, Note, Velocity }
 import ./music { Degree, Octave, steps_per_bar, steps_per_beat }
@@ -15,6 +16,7 @@ pub type Voice {
   load: Load = 0,
   memory_kib: Size = 0,
   process_count: Size = 0,
+  pub readonly pipes: Pipes = Pipes {},
 }
 
 // The totals start empty, so `add` the leader too.
@@ -27,6 +29,11 @@ pub fn Voice.add(edit self, process: Process, member: Member) {
   @load = min(@load + member.load, full_load)
   @memory_kib = min(@memory_kib + process.memory_kib, deepest_kib)
   @process_count += 1
+
+  // A process that holds both ends of a pipe is using it for signals or as make's job server.
+  (reads, writes) = (Set.of(process.reads), Set.of(process.writes))
+  @pipes.reads.add_all(reads.difference(writes))
+  @pipes.writes.add_all(writes.difference(reads))
 }
 
 // The square root lets a light load be heard.
@@ -57,10 +64,19 @@ fn Voice.velocity(self, step: Position) -> Velocity {
   53 + @load * 32 / full_load + accent + 3 * min(@process_count, 9)
 }
 
-pub fn Voice.cue(self, step: Position) -> Cue {
+pub fn Voice.solo(self, step: Position) -> Cue { @cue(step, @phrase, step) }
+
+// An answer opens with the half bar that closes the partner's phrase, and goes on with its own.
+pub fn Voice.answer(self, step: Position, partner: Voice) -> Cue {
+  half = steps_per_bar / 2
+  if step < half { @cue(step, partner.phrase, step + half) } else { @solo(step) }
+}
+
+// Plays, at this step of the bar, what a phrase has at `source`.
+fn Voice.cue(self, step: Position, phrase: Phrase, source: Position) -> Cue {
   // A new voice sounds at once, so that a brief command is heard.
   density = if @is_new { steps_per_bar } else { density_at(@load) }
-  degree = @phrase.note_at(step, density) else return :hold
+  degree = phrase.note_at(source, density) else return :hold
   :strike(Note {
     octave: octave_at(@memory_kib),
     degree,
