@@ -15,3 +15,8 @@ pub fn reading(step: ReadingStep, descendants: [Process]) -> Reading {
   processes.extend(descendants)
   Reading { step, processes }
 }
+
+// What Linux has in /proc/PID/stat, for a process with 5 ticks of processor time and 200 pages.
+pub fn stat(pid: Int, name: Str, parent: Int, state: Str = "S", started: Int = 1) -> Text {
+  "{pid} ({name}) {state} {parent} 1 1 0 -1 4194304 102 0 0 0 3 2 70 80 20 0 1 0 {started} 3133440 200 0\n"
+}

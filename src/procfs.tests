@@ -1,0 +1,69 @@
+import system { FakeDisk }
+import ./samples { stat }
+
+with Fs, Disk, FileInfo, FileControl = FakeDisk.new()
+
+const sampler = Sampler { shell: Identity { pid: 10, started: 1 }, own_pid: 99, page_kib: 4 }
+
+fn spawn(pid: Int, name: Str, parent: Int, state: Str = "S", started: Int = 1) {
+  io.make_folders("/proc/{pid}")
+  io.save("/proc/{pid}/stat", stat(pid, name, parent, state, started))
+}
+
+// Each process's name, and its parent's position.
+fn sampled() -> Text {
+  tree = sampler.sample() else return "gone"
+  tree.map(process => "{process.name}:{process.parent}").join(" ")
+}
+
+test "a stat line is read whatever the name holds" {
+  name = each("cat", "a) R 1 (b", "two\nlines", "")
+  expect parse_stat(stat(12, name, 10, "T", started: 777), 16) == Found {
+    parent_pid: 10,
+    process: Process {
+      pid: 12,
+      started: 777,
+      parent: 0,
+      name,
+      cpu_ms: 50,
+      memory_kib: 3200,
+      is_stopped: true,
+    },
+  }
+
+  expect parse_stat("12 (cat) S 10", 4) fails error.Error { .. }
+}
+
+test "a zombie has exited, unless it has other threads" {
+  zombie = stat(12, "cat", 10, "Z")
+  expect parse_stat(zombie, 4) is none
+  expect parse_stat(zombie.replace(" 20 0 1 ", " 20 0 2 "), 4) is not none
+}
+
+test "the family is listed by generation and age, without strangers or the sampler" {
+  spawn(1, "init", 0)
+  spawn(10, "sh", 1)
+  spawn(11, "stranger", 1)
+  spawn(20, "make", 10, started: 5)
+  spawn(3, "vim", 10, started: 7)
+  spawn(2, "cc", 20, started: 6)
+  spawn(99, "treeplay", 10)
+  expect sampled() == "sh:0 make:0 vim:0 cc:1"
+}
+
+test "a process that vanishes or is hidden is left out, but another failure is reported" {
+  spawn(10, "sh", 1)
+  io.make_folders("/proc/20")
+  spawn(21, "private", 10)
+  Fs.denied = ["/proc/21/stat"]
+  expect sampled() == "sh:0"
+  Fs.read.answer_next(:failed(:too_many))
+  expect sampled() fails io.Error { reason: :too_many, .. }
+}
+
+test "the shell is gone once it's a zombie, or its pid has been reused" {
+  spawn(10, "sh", 1, "Z")
+  expect sampled() == "gone"
+  spawn(10, "sh", 1, started: 2)
+  expect sampled() == "gone"
+}
