@@ -1,24 +1,42 @@
+// treeplay play PID FILE [--tempo BPM] [--key KEY] [--scale SCALE] [--voices N]
 // treeplay replay FILE [--fast]
 import cli
+import error
 import io
 import sockets
 import tasks
+import ./live
+import ./music { Key, Scale, Settings, Tempo, VoiceCount }
+import ./procfs
 import ./replay
 import ./stage
 
 // Turns a shell's family of processes into notes for a synthesizer.
 type Command =
-  | replay(file: cli.File, Replay)  // play a recording again
+  | play(pid: Pid, file: cli.File, Play)  // play the shell PID, and record to a new FILE
+  | replay(file: cli.File, Replay)        // play a recording again
+
+type Pid = Int where it >= 1
+
+data Play {
+  tempo: Tempo = 120,                // beats a minute
+  key: Key = :c,                     // the scale's first note
+  scale: Scale = :minor_pentatonic,  // the notes to play
+  voices: VoiceCount = 8,            // the most that can sound at once, counting the shell
+}
 
 data Replay {
   fast: Bool,  // print the whole score without waiting
 }
 
 Command is cli.Cli
+Play is cli.Cli { tempo as "--tempo BPM", key as "--key", scale as "--scale" }
 Replay is cli.Cli
 
 fn run(command: Command) {
   match command {
+    :play(pid, file, Play { tempo, key, scale, voices }) =>
+      live.play(pid, file.path(), Settings { tempo, key, scale, voices })
     :replay(file, options) =>
       replay.replay(file.path(), if options.fast { :at_once } else { :in_time })
   }
@@ -29,6 +47,8 @@ fn run_and_report(command: Command) -> u8 {
     return match failure {
       stage.Interrupted(_) | io.Error(io.Error { reason: :canceled, .. }) => 0
       io.Error(e) => io.report(1, "treeplay: {e}")
+      error.Error(e) => io.report(1, "treeplay: {e}")
+      procfs.NoSuchProcess(e) => io.report(1, "treeplay: no running process has the pid {e.pid}")
       replay.Damaged(e) =>
         io.report(1, "treeplay: line {e.line_number} of the recording: {e.problem}")
     }

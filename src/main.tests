@@ -1,7 +1,10 @@
 // These tests run the real main on a simulated machine.
-import server/scenarios { CommandResult, run_command, start_command, wait, write_file }
+import server/scenarios {
+  CommandResult, HostProcess, read_file, remove_file, run_command, set_disk_fault, start_command,
+  wait, write_file,
+}
 import ./recording { encode_reading, encode_settings }
-import ./samples { c_major, process, reading }
+import ./samples { c_major, process, reading, stat }
 
 fn with_tool(scene: fn()) { scenarios.run(main, autostart: false, scene) }
 
@@ -106,5 +109,85 @@ test "a missing or empty recording is reported" with scenarios {
       == "treeplay: line 1 of the recording: the file is empty\n"
     expect run_command("replay x")
       == CommandResult { exit_code: 1, stderr: "treeplay: \"x\": no such file or folder\n" }
+  })
+}
+
+// Starts to play a shell that has one child, and lets a second go by.
+fn start_playing(options: Str = "") -> HostProcess {
+  write_file("/proc/7000/stat", stat(7000, "sh", 1))
+  write_file("/proc/7001/stat", stat(7001, "yes", 7000))
+  player = start_command("play 7000 take {options}")
+  wait(1030ms)
+  expect player.stdout().contains(" 7001 yes\n")
+  player
+}
+
+fn expect_faithful_replay(player: HostProcess) {
+  expect_every_note_ends(player.stdout())
+  expect run_command("replay take --fast") == CommandResult { stdout: player.stdout() }
+}
+
+test "a performance ends with its shell, and replays exactly" with scenarios {
+  with_tool(() => {
+    player = start_playing("--tempo 133 --key f-sharp --scale dorian --voices 2")
+    remove_file("/proc/7001/stat")
+    wait(1s)
+    remove_file("/proc/7000/stat")
+    expect player.wait_for_exit(1s) == 0
+    expect read_file("take")?.lines().first()
+      == encode_settings(Settings { tempo: 133, key: :f_sharp, scale: :dorian, voices: 2 })
+    expect_faithful_replay(player)
+  })
+}
+
+test "a signal at any moment ends a performance's notes" (delay_ms: u8) with scenarios {
+  with_tool(() => {
+    player = start_playing()
+    wait(Duration.from_ms(delay_ms))
+    player.signal(:int)
+    expect player.wait_for_exit(1s) == 130
+    expect_faithful_replay(player)
+  })
+}
+
+test "a full disk ends a performance's notes, and what was played replays" with scenarios {
+  with_tool(() => {
+    player = start_playing()
+    set_disk_fault(:full)
+    expect player.wait_for_exit(1s) == 1 and player.stderr().contains("full")
+    set_disk_fault(:ok)
+    expect_faithful_replay(player)
+  })
+}
+
+test "a performance stops when the synthesizer goes away" with scenarios {
+  with_tool(() => {
+    player = start_playing()
+    player.close_output()
+    expect player.wait_for_exit(2s) == 1 and player.stderr().contains("closed")
+  })
+}
+
+test "a second performance can't take the first one's recording" with scenarios {
+  with_tool(() => {
+    player = start_playing()
+    second = run_command("play 7000 take")
+    expect second.exit_code == 1 and second.stdout == "" and second.stderr.contains("exists")
+    remove_file("/proc/7000/stat")
+    expect player.wait_for_exit(1s) == 0
+    expect_faithful_replay(player)
+  })
+}
+
+test "a wrong pid or option records nothing" with scenarios {
+  with_tool(() => {
+    write_file("/proc/7000/stat", stat(7000, "sh", 1))
+    expect run_command("play 5 take")
+      == CommandResult { exit_code: 1, stderr: "treeplay: no running process has the pid 5\n" }
+    for option in ["--tempo 19", "--tempo 301", "--voices 0", "--voices 17", "--key h"] {
+      expect run_command("play 7000 take {option}").exit_code == 2
+    }
+
+    expect read_file("take") is none
   })
 }

@@ -5,7 +5,7 @@ import tasks
 import ./band { Band }
 import ./keyboard { Event }
 import ./music { Settings, Step }
-import ./readings { Reading }
+import ./readings { Reading, ReadingStep }
 
 pub type Pace = in_time | at_once
 
@@ -15,7 +15,11 @@ pub data Interrupted {}
 pub type Stage { band: Band, pace: Pace, began: MonotonicTime }
 
 // Runs a performance, and then ends the notes that are still sounding, even if `show` failed.
-pub fn perform<E>(settings: Settings, pace: Pace, show: fn(edit Stage) fails E) {
+pub fn perform<E>(
+  settings: Settings,
+  pace: Pace,
+  show: fn(edit Stage) fails E | io.Error | Interrupted,
+) {
   claim Stage.close called
 
   var stage = Stage { band: Band.new(settings), pace, began: Clock.monotonic() }
@@ -31,6 +35,22 @@ pub fn Stage.next_step(self) -> Step { @band.next_step }
 
 fn Stage.time_until(self, step: Step) -> Duration {
   @began + Duration.from_ms(@band.keys.settings.ms_at(step)) - Clock.monotonic()
+}
+
+// A step is missed once it's half a step late, as it may be on a loaded machine or after Ctrl-Z.
+pub fn Stage.has_missed(self, step: Step) -> Bool {
+  @time_until(step) + Duration.from_ms(@band.keys.settings.ms_at(1)) / 2 < 0s
+}
+
+// Returns the first step that can still be played in time.
+pub fn Stage.upcoming_step(self) -> ReadingStep {
+  claim result >= @next_step()
+
+  for step in @next_step()..music.last_step {
+    if not @has_missed(step) { return step }
+  }
+
+  panic("no performance lasts for centuries")
 }
 
 pub fn Stage.wait_for(self, step: Step) {

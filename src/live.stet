@@ -1,0 +1,50 @@
+// Performs a running shell's family, and records the readings.
+import io
+import tasks
+import ./music { Settings }
+import ./procfs { Sampler }
+import ./readings { Reading }
+import ./recording
+import ./stage { Stage }
+
+// Plays until the shell exits or a signal arrives.
+pub fn play(shell_pid: Int, path: Path, settings: Settings) {
+  // Nothing is played that a replay won't have.
+  claim before Stage.play(_, played) { save(reading: played) returned _ }
+
+  sampler = Sampler.new(shell_pid)
+  file = io.create_new(path, none)
+  add_line(file, recording.encode_settings(settings))
+  stage.perform(settings, :in_time, (edit on_stage) => {
+    // Each sample is taken ahead of its step, so that the time it takes doesn't delay the notes.
+    while sampler.sample() is some(processes) {
+      step = on_stage.upcoming_step()
+      on_stage.wait_for(step)
+      if on_stage.has_missed(step) { continue }
+
+      reading = Reading { step, processes }
+      tasks.uncanceled(forever, () => {
+        save(file, reading)
+        on_stage.play(reading)
+      })
+    }
+  }) catch e {
+    if e is not (stage.Interrupted(_) | io.Error(io.Error { reason: :canceled, .. })) { fail e }
+  }
+
+  // A sync for each reading would make the music stutter.
+  as_cleanup(() => {
+    file.sync()
+    io.sync_parent(path)
+  })
+}
+
+fn save(file: io.File, reading: Reading) { add_line(file, recording.encode_reading(reading)) }
+
+fn add_line(file: io.File, line: Str) {
+  size = file.size()
+  file.add("{line}\n") catch e {
+    file.resize(size) catch _ {}  // If part of the line stays, a replay reports it.
+    fail e
+  }
+}
