@@ -15,6 +15,10 @@ pub fn play(shell_pid: Int, path: Path, settings: Settings) {
   sampler = Sampler.new(shell_pid)
   file = io.create_new(path, none)
   add_line(file, recording.encode_settings(settings))
+  if not sampler.sees_pipes() {
+    io.print_error("treeplay: pipes won't answer, since seeing them takes Linux 5.14 or later")
+  }
+
   stage.perform(settings, :in_time, (edit on_stage) => {
     // Each sample is taken ahead of its step, so that the time it takes doesn't delay the notes.
     while sampler.sample() is some(processes) {

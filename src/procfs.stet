@@ -1,5 +1,6 @@
 // Reads a shell's family from /proc. Any process may vanish between two reads.
 import error
+import exec { Exec }
 import io
 import unix { Machine }
 import ./readings { Identity, Process, Tree }
@@ -7,16 +8,24 @@ import ./readings { Identity, Process, Tree }
 pub data NoSuchProcess { pid: Int }
 
 // The program leaves itself out, by `own_pid`, since it's often started from the shell that it
-// samples.
-pub type Sampler { shell: Identity, own_pid: Int, page_kib: u32 }
+// samples. `pipe_mount` is the id of the kernel's file system for pipes.
+pub type Sampler { shell: Identity, own_pid: Int, page_kib: u32, pipe_mount: Int? }
 
 pub fn Sampler.new(shell_pid: Int) -> Sampler {
   :ok(memory) = Machine.memory() else fail error.other("can't find the size of a memory page")
   page_kib = u32.of(memory.page / 1024) else panic("a page is far smaller than 4 TiB")
   shell = living_processes(page_kib).first_where(each => each.process.pid == shell_pid)
     else fail NoSuchProcess { pid: shell_pid }
-  Sampler { shell: shell.process.identity(), own_pid: unix.Process.pid(), page_kib }
+  own_pid = unix.Process.pid()
+  Sampler {
+    shell: shell.process.identity(),
+    own_pid,
+    page_kib,
+    pipe_mount: find_pipe_mount(own_pid),
+  }
 }
+
+pub fn Sampler.sees_pipes(self) -> Bool { @pipe_mount is not none }
 
 // Returns the shell and its descendants, or none once the shell has exited.
 pub fn Sampler.sample(self) -> Tree? {
@@ -24,7 +33,18 @@ pub fn Sampler.sample(self) -> Tree? {
   at = try found.find_where(each => each.process.identity() == @shell)
   shell = found.swap_remove(at)
   found.retain(each => each.process.pid != @own_pid)
-  family_of(shell.process, found)
+  family_of(shell.process, found).map(process => @with_pipes(process))
+}
+
+fn Sampler.with_pipes(self, take process: Process) -> Process {
+  pipes = descriptors(process.pid).filter(each => each.mount == @pipe_mount)
+  Process { ..process, reads: inodes(pipes, :read), writes: inodes(pipes, :write) }
+}
+
+fn inodes(open: [Descriptor], access: Access) -> List<Size> {
+  var numbers = open.filter(each => each.access == access).map(each => each.inode).sorted()
+  numbers.dedup()
+  numbers
 }
 
 // A process before its place in the family is known.
@@ -103,3 +123,45 @@ fn field(fields: [[u8]], number: u8) -> Size {
 
 fn size(number: Int?) -> Size { Size.of(number else fail bad_stat()) else fail bad_stat() }
 fn bad_stat() -> error.Error { error.other("a process's stat file isn't in Linux's format") }
+
+type Access = read | write | other
+data Descriptor { mount: Int, inode: Size, access: Access }
+
+// The links in /proc/PID/fd lead out of /proc, where this program may not look. So it reads fdinfo,
+// and knows a pipe by the file system that it's on.
+fn descriptors(pid: Int) -> List<Descriptor> {
+  var open = List<Descriptor>()
+  for name in unless_hidden(pid, () => io.list_names("/proc/{pid}/fdinfo")) else [] {
+    info = unless_hidden(pid, () => io.read("/proc/{pid}/fdinfo/{name}")) else continue
+    if parse_fdinfo(info) is some(descriptor) { open.push(descriptor) }
+  }
+
+  open
+}
+
+// Returns none before Linux 5.14, whose fdinfo has no inode number.
+fn parse_fdinfo(info: [u8]) -> Descriptor? {
+  access: Access = match (try fdinfo_number(info, "flags:", 8)) % 4 {
+    0 => :read
+    1 => :write
+    else => :other
+  }
+
+  inode = try Size.of(try fdinfo_number(info, "ino:", 10))
+  Descriptor { mount: try fdinfo_number(info, "mnt_id:", 10), inode, access }
+}
+
+fn fdinfo_number(info: [u8], label: Str, radix: u8) -> Int? {
+  for line in info.split('\n') {
+    if line.strip_prefix(label) is some(value) { return value.trim().parse_digits(radix) }
+  }
+
+  none
+}
+
+// No table of mounts lists the file system for pipes, so this makes a pipe and sees where it is.
+fn find_pipe_mount(own_pid: Int) -> Int? {
+  before = descriptors(own_pid)
+  :ok(_reader, _writer) = Exec.pipe() else fail error.other("can't make a pipe")
+  descriptors(own_pid).first_where(each => each.access is :write and not before.has(each))?.mount
+}

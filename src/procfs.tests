@@ -3,7 +3,12 @@ import ./samples { stat }
 
 with Fs, Disk, FileInfo, FileControl = FakeDisk.new()
 
-const sampler = Sampler { shell: Identity { pid: 10, started: 1 }, own_pid: 99, page_kib: 4 }
+const sampler = Sampler {
+  shell: Identity { pid: 10, started: 1 },
+  own_pid: 99,
+  page_kib: 4,
+  pipe_mount: 20,
+}
 
 fn spawn(pid: Int, name: Str, parent: Int, state: Str = "S", started: Int = 1) {
   io.make_folders("/proc/{pid}")
@@ -66,4 +71,19 @@ test "the shell is gone once it's a zombie, or its pid has been reused" {
   expect sampled() == "gone"
   spawn(10, "sh", 1, started: 2)
   expect sampled() == "gone"
+}
+
+fn open_descriptor(number: Int, flags: Str, mount: Int, inode: Int) {
+  io.make_folders("/proc/10/fdinfo")
+  io.save("/proc/10/fdinfo/{number}", "pos:\t0\nflags:\t{flags}\nmnt_id:\t{mount}\nino:\t{inode}\n")
+}
+
+test "pipes are told from files, and their ends from each other" {
+  spawn(10, "sh", 1)
+  open_descriptor(0, "00", 20, 500)
+  open_descriptor(1, "01", 20, 501)
+  open_descriptor(2, "01", 20, 501)
+  open_descriptor(3, "0100001", 32, 502)
+  open_descriptor(63, "02004000", 20, 503)
+  expect sampler.sample()?.map(process => (process.reads, process.writes)) == [([500, 503], [501])]
 }
