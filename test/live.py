@@ -1,0 +1,138 @@
+#!/usr/bin/env python3
+"""Plays real processes with the built program, $PROGRAM, and checks each score and its replay."""
+import contextlib
+import json
+import os
+import signal
+import subprocess
+import time
+
+PROGRAM = os.environ["PROGRAM"]
+STEP_MS = 125
+C_MINOR_PENTATONIC = {0, 3, 5, 7, 10}
+
+
+class Show:
+    """A shell that takes commands on its input, and a treeplay that follows it."""
+
+    def __init__(self, name, voices):
+        self.take, self.score, self.voices = f"{name}.jsonl", f"{name}.score", voices
+        self.shell = subprocess.Popen(
+            ["bash"], stdin=subprocess.PIPE, text=True, bufsize=1, start_new_session=True)
+        with open(self.score, "w") as score:
+            self.player = subprocess.Popen(
+                [PROGRAM, "play", str(self.shell.pid), self.take, f"--voices={voices}"], stdout=score)
+        self.wait_for("the first note", self.notes)
+
+    def type(self, command):
+        print(command, file=self.shell.stdin)
+
+    def readings(self):
+        return [json.loads(line) for line in whole_lines(self.take)[1:]]
+
+    def latest(self):
+        return json.loads(whole_lines(self.take)[-1])["processes"]
+
+    def notes(self, name=None):
+        """Returns the step and pitch of each note that has started."""
+        starts = [line.split() for line in whole_lines(self.score) if " on " in line]
+        return [(int(w[0]) // STEP_MS, int(w[3])) for w in starts if name in (None, w[6])]
+
+    def wait_for(self, what, condition):
+        deadline = time.monotonic() + 30
+        while not condition():
+            assert self.player.poll() is None, f"treeplay exited before {what}"
+            assert time.monotonic() < deadline, f"timed out waiting for {what}"
+            time.sleep(0.1)
+
+    def check_ending(self, exit_code):
+        assert self.player.wait(30) == exit_code, self.player.returncode
+        sounding, previous_ms = {}, 0
+        for line in whole_lines(self.score):
+            ms, kind, voice, pitch = line.split()[:4]
+            assert int(ms) % STEP_MS == 0 and int(ms) >= previous_ms, line
+            assert int(pitch) % 12 in C_MINOR_PENTATONIC and 1 <= int(voice) <= self.voices, line
+            if kind == "on":
+                assert voice not in sounding, line
+                sounding[voice] = pitch
+            else:
+                assert sounding.pop(voice) == pitch, line
+            previous_ms = int(ms)
+        assert not sounding, sounding
+        with open(self.score, "rb") as score:
+            assert subprocess.check_output([PROGRAM, "replay", self.take, "--fast"]) == score.read()
+
+
+def whole_lines(path):
+    with open(path) as file:
+        return file.read().split("\n")[:-1]
+
+
+@contextlib.contextmanager
+def performing(name, voices=8):
+    show = Show(name, voices)
+    try:
+        yield show
+    finally:
+        show.player.kill()
+        with contextlib.suppress(ProcessLookupError):
+            os.killpg(show.shell.pid, signal.SIGKILL)
+        show.shell.wait()
+        show.player.wait()
+
+
+def a_pipeline_takes_turns_and_ends_with_the_shell():
+    with performing("pipeline") as show:
+        show.type("yes | cat > /dev/null &")
+        show.type("sleep 100 < /dev/null &")
+        show.wait_for("both ends to be busy",
+                      lambda: len(show.notes("yes")) > 10 and len(show.notes("cat")) > 10)
+        by_name = {process["name"]: process for process in show.latest()}
+        assert set(by_name["yes"]["writes"]) & set(by_name["cat"]["reads"])
+        assert not by_name["sleep"]["reads"], "/dev/null isn't a pipe"
+        assert by_name["yes"]["cpu_ms"] > 0
+        show.type("exit")
+        show.check_ending(0)
+
+        # Either end may be seen alone at first, before the other has started.
+        turns = [{step // 16 % 2 for step, _ in show.notes(name)[2:]} for name in ("yes", "cat")]
+        assert turns in ([{0}, {1}], [{1}, {0}]), turns
+
+
+def memory_and_stops_are_heard():
+    with performing("memory") as show:
+        show.type("dd if=/dev/zero bs=200M count=1 2> /dev/null | sleep 100 &")
+        show.wait_for("a deep note", lambda: any(pitch < 60 for _, pitch in show.notes("dd")))
+        pid = next(process["pid"] for process in show.latest() if process["name"] == "dd")
+        os.kill(pid, signal.SIGSTOP)
+        show.wait_for("the stop", lambda: any(process["is_stopped"] for process in show.latest()))
+        show.player.send_signal(signal.SIGTERM)
+        show.check_ending(-signal.SIGTERM)
+
+
+def a_suspended_player_comes_back_on_the_beat():
+    with performing("suspended") as show:
+        show.player.send_signal(signal.SIGSTOP)
+        time.sleep(1)
+        show.player.send_signal(signal.SIGCONT)
+        show.wait_for("more notes", lambda: len(show.notes()) > 3)
+        steps = [reading["step"] for reading in show.readings()]
+        assert max(later - earlier for earlier, later in zip(steps, steps[1:])) >= 6, steps
+        show.player.send_signal(signal.SIGHUP)
+        show.check_ending(-signal.SIGHUP)
+
+
+def a_crowd_that_keeps_vanishing_is_folded():
+    with performing("crowd", voices=4) as show:
+        show.type("for i in $(seq 500); do sleep 100 & done")
+        show.type("for i in 1 2; do while [ $SECONDS -lt 100 ]; do ls | cat > /dev/null; done & done")
+        show.wait_for("the crowd", lambda: len(show.latest()) > 500)
+        time.sleep(5)
+        os.killpg(show.shell.pid, signal.SIGKILL)
+        show.check_ending(0)
+
+
+a_pipeline_takes_turns_and_ends_with_the_shell()
+memory_and_stops_are_heard()
+a_suspended_player_comes_back_on_the_beat()
+a_crowd_that_keeps_vanishing_is_folded()
