@@ -55,6 +55,12 @@ pub fn Band.finish(edit self) -> List<Event> uses nothing {
 
 // Returns each voice with its processes added up, or none where it's free.
 fn Band.gather(self, processes: Tree, leaders: [Size?]) -> List<Voice?> {
+  require leaders.size == @leaders.size and leaders.has(0)
+  require processes.size == @family.members.size
+  require every leader in leaders {
+    if leader is some(at) { at < processes.size }
+  }
+
   claim result.size == leaders.size
 
   members = @family.members

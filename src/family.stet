@@ -40,7 +40,8 @@ pub fn Family.update(edit self, settings: Settings, reading: Reading) {
       (next_twin, members[process.parent].phrase.varied(process.name, next_twin))
     }
 
-    if at > 0 { next_twin = max(next_twin, twin + 1) }
+    after_twin = Size.of(twin + 1) else panic("no shell has 2^56 children")
+    if at > 0 { next_twin = max(next_twin, after_twin) }
     load = if earlier is some(member) {
       member.load_after(process, now_ms - @read_at_ms)
     } else {

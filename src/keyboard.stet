@@ -114,6 +114,8 @@ fn Keyboard.press(edit self, step: Step, voice: Size, note: Note, edit events: L
 }
 
 fn Keyboard.release(edit self, step: Step, voice: Size, edit events: List<Event>) {
+  require voice < @held.size
+
   held = @held[voice].take() else return
   event = Event { step, voice, pitch: held.pitch, starts: none }
   @score = proof_only(@score + [event])

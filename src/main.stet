@@ -1,5 +1,9 @@
 // treeplay play PID FILE [--tempo BPM] [--key KEY] [--scale SCALE] [--voices N]
 // treeplay replay FILE [--fast]
+
+// A panic would leave the synthesizer's notes hanging.
+must only panic explicitly
+
 import cli
 import error
 import io

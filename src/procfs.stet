@@ -33,7 +33,8 @@ pub fn Sampler.sample(self) -> Tree? {
   at = try found.find_where(each => each.process.identity() == @shell)
   shell = found.swap_remove(at)
   found.retain(each => each.process.pid != @own_pid)
-  family_of(shell.process, found).map(process => @with_pipes(process))
+  found.sort_by(each => (each.process.started, each.process.pid))
+  @family_of(shell.process, found)
 }
 
 fn Sampler.with_pipes(self, take process: Process) -> Process {
@@ -50,13 +51,12 @@ fn inodes(open: [Descriptor], access: Access) -> List<Size> {
 // A process before its place in the family is known.
 data Found { parent_pid: Size, process: Process }
 
-fn family_of(shell: Process, take others: List<Found>) -> Tree {
-  others.sort_by(each => (each.process.started, each.process.pid))
+fn Sampler.family_of(self, shell: Process, others: [Found]) -> Tree {
   var children = others.group_by(each => each.parent_pid)
-  var family: List<Process> = [shell], parent: Size = 0
+  var family: List<Process> = [@with_pipes(shell)], parent: Size = 0
   while parent < family.size {
     for child in children.swap_remove(family[parent].pid) else [] {
-      family.push(Process { ..child.process, parent })
+      family.push(Process { ..@with_pipes(child.process), parent })
     }
 
     parent += 1
@@ -152,6 +152,8 @@ fn parse_fdinfo(info: [u8]) -> Descriptor? {
 }
 
 fn fdinfo_number(info: [u8], label: Str, radix: u8) -> Int? {
+  require radix is 8 | 10
+
   for line in info.split('\n') {
     if line.strip_prefix(label) is some(value) { return value.trim().parse_digits(radix) }
   }
