@@ -148,3 +148,17 @@ test "in any family, only processes that are running sound, each in one voice" (
     )
   }
 }
+
+// If this fails, recordings that people have kept would sound different. See `recording.Version`.
+test "a family sounds the same in every release" {
+  events = perform(c_major, step => [
+    working(writer(), step, 100),
+    working(reader(), step, 30),
+    Process { ..process(4, "cc", parent: 1), memory_kib: 50_000 },
+  ])
+  expect pitches(notes(events, 1, 2))
+    == [79, 77, 76, 79, 76, 76, 72, 76, 79, 77, 81, 83, 79, 77, 76, 77]
+  expect pitches(notes(events, 2, 3)) == [79, 81, 79, 77, 76, 79, 77, 76, 76, 72]
+  expect notes(events, 3, 3).map(note => (note.step % 16, Int(note.pitch)))
+    == [(4, 53), (10, 52), (14, 52)]
+}
