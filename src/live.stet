@@ -43,7 +43,11 @@ pub fn play(shell_pid: Int, path: Path, settings: Settings) {
   })
 }
 
-fn save(file: io.File, reading: Reading) { add_line(file, recording.encode_reading(reading)) }
+fn save(file: io.File, reading: Reading) {
+  claim if succeeds { io.File.add returned _ }
+
+  add_line(file, recording.encode_reading(reading))
+}
 
 fn add_line(file: io.File, line: Str) {
   size = file.size()
