@@ -18,3 +18,24 @@
 5. A replay gives exactly the score that we performed, every time.
 6. A child's phrase is recognizably its parent's, and never just the same.
 7. An earlier recording is never overwritten.
+
+## Other rules
+- A voice plays one note at a time. A note rings until that voice's next, for a beat at most.
+- A process that takes a voice sounds at once, unless it's waiting for its turn on a pipe. One that
+  starts and exits between two readings isn't heard.
+- A process keeps its voice until it stops or exits. A free voice goes to the folded process that's
+  fewest generations from the shell, and among those to the oldest.
+- The shell plays even while it's stopped. A zombie counts as gone.
+- A process that changes its name, as by `exec`, gets a new phrase. Its children keep theirs.
+- Only a process's own processor time counts, and not that of the children that it has waited for.
+  A voice's load is averaged over about a beat, and anything above one core counts as one.
+- Only unnamed pipes join processes. A named pipe or a socket doesn't, and nor does a pipe to a
+  process outside the family, or one whose descriptors we aren't allowed to see.
+- A process that holds both ends of a pipe isn't joined by that pipe.
+- A voice that's joined to several answers just one of them. In a ring of an odd number of voices,
+  two neighbors have to share their bars.
+- treeplay leaves itself out of the family.
+- Events are in order of time, and at any one time the endings come first.
+- The last notes end one step after the last reading.
+- A recording holds the name, pid and use of resources of every process in the family, but no
+  arguments. It's synced when the performance ends, so a power cut can lose the last part.
