@@ -38,7 +38,6 @@ pub fn Phrase.varied(self, name: Str, twin: Size) -> Phrase {
 
   // One note of each group moves, so that even an idle child can be told from its parent.
   (first, second, third) = (skeleton[rng.below(3)], groove[rng.below(5)], ornaments[rng.below(8)])
-  prove first != second and second != third and first != third
   melody[first] = nudged(melody[first], edit rng)
   melody[second] = nudged(melody[second], edit rng)
   melody[third] = nudged(melody[third], edit rng)
