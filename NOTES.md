@@ -35,6 +35,8 @@
 - A voice that's joined to several answers just one of them. In a ring of an odd number of voices,
   two neighbors have to share their bars.
 - treeplay leaves itself out of the family.
+- After a signal, treeplay ends by that signal, or by the first of several. If SIGINT, SIGQUIT,
+  SIGHUP, SIGTERM or SIGXCPU was ignored when it started, as under `nohup`, that stays ignored.
 - Events are in order of time, and at any one time the endings come first.
 - The last notes end one step after the last reading.
 - A recording holds the name, pid and use of resources of every process in the family, but no

@@ -59,9 +59,11 @@ hour for each process, at the default tempo.
 
 - A step that would be over half a step late is skipped, so the beat never slips. Following 500
   processes took a fifth of a core at the default tempo, and with 3,000 one step in four was skipped.
-- treeplay ends its notes when the shell exits, when something fails, and at SIGINT, SIGTERM, SIGHUP
-  or SIGQUIT. It can't after SIGKILL, or if the synthesizer has stopped reading. If you suspend
-  treeplay itself, its notes ring until it's continued.
+- treeplay ends its notes when the shell exits, when something fails, and at a signal that ends a
+  program, however often that's sent. It can't after SIGKILL, SIGSTKFLT or a signal for a crash
+  (SIGABRT, SIGBUS, SIGFPE, SIGILL, SIGSEGV, SIGSYS or SIGTRAP). Nor can it if the synthesizer has
+  stopped reading, and then it exits 5 seconds after the signal.
+- If you suspend treeplay itself, its notes ring until it's continued.
 - Pipes are seen on Linux 5.14 or later.
 
 ## What's proved, and what's tested

@@ -7,12 +7,11 @@ must only panic explicitly
 import cli
 import error
 import io
-import sockets
-import tasks
 import ./live
 import ./music { Key, Scale, Settings, Tempo, VoiceCount }
 import ./procfs
 import ./replay
+import ./signals
 import ./stage
 
 // Turns a shell's family of processes into notes for a synthesizer.
@@ -63,10 +62,5 @@ fn run_and_report(command: Command) -> u8 {
 
 fn main() -> u8 {
   command = cli.read<Command>("treeplay") catch e { return cli.report(e) }
-  (exit_code, received) =
-    sockets.until_signal([:int, :term, :hup, :quit], 5s, () => run_and_report(command))
-
-  // Shells expect a program to end by the signal that it received.
-  if received is some(signal) { Signals.exit_with_signal(signal) }
-  exit_code
+  signals.until_fatal(() => run_and_report(command))
 }

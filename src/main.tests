@@ -3,6 +3,7 @@ import server/scenarios {
   CommandResult, HostProcess, read_file, remove_file, run_command, set_disk_fault, start_command,
   wait, write_file,
 }
+import unix { SignalKind }
 import ./recording { encode_reading, encode_settings }
 import ./samples { c_major, process, reading, stat }
 
@@ -146,6 +147,32 @@ test "a signal at any moment ends a performance's notes" (delay_ms: u8) with sce
     wait(Duration.from_ms(delay_ms))
     player.signal(:int)
     expect player.wait_for_exit(1s) == 130
+    expect_faithful_replay(player)
+  })
+}
+
+// By signal(7), these are the signals that don't end a program.
+const harmless: List<SignalKind> = [:chld, :cont, :urg, :winch, :stop, :tstp, :ttin, :ttou]
+
+test "every fatal signal that can be caught ends the notes first" with scenarios {
+  signal = each(SignalKind.all.filter(kind => kind.can_be_received and not harmless.has(kind)))
+  with_tool(() => {
+    player = start_playing()
+    player.signal(signal)
+    expect player.wait_for_exit(1s) == 128 + signal.number
+    expect_faithful_replay(player)
+  })
+}
+
+test "a second Ctrl-C doesn't cut off the last notes' endings" with scenarios {
+  first = each(SignalKind.int, :term, :usr1)
+  with_tool(() => {
+    player = start_playing("--tempo 20")
+    player.signal(first)
+    wait(250ms)
+    expect player.exit_code() is none
+    player.signal(:int)
+    expect player.wait_for_exit(1s) == 128 + first.number
     expect_faithful_replay(player)
   })
 }

@@ -1,6 +1,7 @@
 #!/usr/bin/env python3
 """Plays real processes with the built program, $PROGRAM, and checks each score and its replay."""
 import contextlib
+import fcntl
 import json
 import os
 import signal
@@ -8,20 +9,21 @@ import subprocess
 import time
 
 PROGRAM = os.environ["PROGRAM"]
-STEP_MS = 125
 C_MINOR_PENTATONIC = {0, 3, 5, 7, 10}
 
 
 class Show:
     """A shell that takes commands on its input, and a treeplay that follows it."""
 
-    def __init__(self, name, voices):
+    def __init__(self, name, voices=8, tempo=120, launcher=()):
         self.take, self.score, self.voices = f"{name}.jsonl", f"{name}.score", voices
+        self.step_ms = 60_000 // (4 * tempo)
         self.shell = subprocess.Popen(
             ["bash"], stdin=subprocess.PIPE, text=True, bufsize=1, start_new_session=True)
         with open(self.score, "w") as score:
             self.player = subprocess.Popen(
-                [PROGRAM, "play", str(self.shell.pid), self.take, f"--voices={voices}"], stdout=score)
+                [*launcher, PROGRAM, "play", str(self.shell.pid), self.take,
+                 f"--voices={voices}", f"--tempo={tempo}"], stdout=score)
         self.wait_for("the first note", self.notes)
 
     def type(self, command):
@@ -36,7 +38,7 @@ class Show:
     def notes(self, name=None):
         """Returns the step and pitch of each note that has started."""
         starts = [line.split() for line in whole_lines(self.score) if " on " in line]
-        return [(int(w[0]) // STEP_MS, int(w[3])) for w in starts if name in (None, w[6])]
+        return [(int(w[0]) // self.step_ms, int(w[3])) for w in starts if name in (None, w[6])]
 
     def wait_for(self, what, condition):
         deadline = time.monotonic() + 30
@@ -50,7 +52,7 @@ class Show:
         sounding, previous_ms = {}, 0
         for line in whole_lines(self.score):
             ms, kind, voice, pitch = line.split()[:4]
-            assert int(ms) % STEP_MS == 0 and int(ms) >= previous_ms, line
+            assert int(ms) % self.step_ms == 0 and int(ms) >= previous_ms, line
             assert int(pitch) % 12 in C_MINOR_PENTATONIC and 1 <= int(voice) <= self.voices, line
             if kind == "on":
                 assert voice not in sounding, line
@@ -69,8 +71,8 @@ def whole_lines(path):
 
 
 @contextlib.contextmanager
-def performing(name, voices=8):
-    show = Show(name, voices)
+def performing(name, **options):
+    show = Show(name, **options)
     try:
         yield show
     finally:
@@ -110,6 +112,48 @@ def memory_and_stops_are_heard():
         show.check_ending(-signal.SIGTERM)
 
 
+def a_second_ctrl_c_waits_for_the_endings():
+    for first in (signal.SIGINT, signal.SIGTERM):
+        with performing(f"twice-{first.name}", tempo=20) as show:
+            show.player.send_signal(first)
+            time.sleep(0.25)
+            show.player.send_signal(signal.SIGINT)
+            show.check_ending(-first)
+
+
+def other_fatal_signals_end_the_notes():
+    for fatal in (signal.SIGUSR1, signal.SIGALRM, signal.SIGPROF, signal.SIGRTMAX):
+        with performing(fatal.name) as show:
+            show.player.send_signal(fatal)
+            show.check_ending(-fatal)
+
+
+def signals_that_were_ignored_at_the_start_stay_ignored():
+    with performing("nohup", launcher=["sh", "-c", 'trap "" INT HUP; exec "$@"', "sh"]) as show:
+        show.player.send_signal(signal.SIGINT)
+        show.player.send_signal(signal.SIGHUP)
+        show.wait_for("more notes", lambda: len(show.notes()) > 2)
+        show.type("exit")
+        show.check_ending(0)
+
+
+def a_signal_ends_it_even_if_the_synthesizer_has_stopped_reading():
+    reader, writer = os.pipe()
+    os.write(writer, bytes(fcntl.fcntl(writer, fcntl.F_GETPIPE_SZ)))
+    player = subprocess.Popen([PROGRAM, "play", str(os.getpid()), "stuck.jsonl"], stdout=writer)
+    try:
+        deadline = time.monotonic() + 30
+        while not os.path.exists("stuck.jsonl") or len(whole_lines("stuck.jsonl")) < 2:
+            assert time.monotonic() < deadline, "timed out waiting for a reading"
+            time.sleep(0.1)
+        player.send_signal(signal.SIGTERM)
+        assert player.wait(30) == -signal.SIGTERM, player.returncode
+    finally:
+        player.kill()
+        os.close(reader)
+        os.close(writer)
+
+
 def a_suspended_player_comes_back_on_the_beat():
     with performing("suspended") as show:
         show.player.send_signal(signal.SIGSTOP)
@@ -132,7 +176,14 @@ def a_crowd_that_keeps_vanishing_is_folded():
         show.check_ending(0)
 
 
+# The players inherit this, even if the tests were started in the background.
+signal.signal(signal.SIGINT, signal.SIG_DFL)
+
 a_pipeline_takes_turns_and_ends_with_the_shell()
 memory_and_stops_are_heard()
+a_second_ctrl_c_waits_for_the_endings()
+other_fatal_signals_end_the_notes()
+signals_that_were_ignored_at_the_start_stay_ignored()
+a_signal_ends_it_even_if_the_synthesizer_has_stopped_reading()
 a_suspended_player_comes_back_on_the_beat()
 a_crowd_that_keeps_vanishing_is_folded()

@@ -1,0 +1,34 @@
+// Turns each signal that would end the program into a request to finish, so that the notes can end.
+import sockets
+import tasks
+import unix { SignalKind }
+
+const not_fatal: List<SignalKind> = [:chld, :cont, :tstp, :winch]
+const ignorable: List<SignalKind> = [:int, :quit, :hup, :term, :xcpu]
+
+// Runs `work`, and cancels it at the first fatal signal. The program then ends by that signal, as
+// shells expect, when main returns or 5 s later.
+//
+// `sockets.until_signal` won't do, since it lets a second Ctrl-C kill the program at once.
+pub fn until_fatal(work: fn() -> u8) -> u8 {
+  sockets.receive_signals(fatal_signals(), queue => {
+    tasks.cancel_when(work, () => {
+      if queue.next() is some(signal) { Signals.exit_with_signal(signal) }
+    })
+  })
+}
+
+fn fatal_signals() -> List<SignalKind> {
+  ignored = ignored_at_start()
+  SignalKind.all.filter(
+    kind => kind.can_be_received and not (not_fatal.has(kind) or ignored.has(kind))
+  )
+}
+
+// A queue would catch even a signal that we were told to ignore, as Ctrl-C is after a script's `&`.
+// `Signals.catch` leaves those out.
+fn ignored_at_start() -> List<SignalKind> {
+  :held(level, caught) = Signals.catch(ignorable, false, 0) else return []
+  _ = Signals.release(level, false)
+  ignorable.filter(kind => not caught.has(kind))
+}
