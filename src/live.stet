@@ -12,6 +12,11 @@ pub fn play(shell_pid: Int, path: Path, settings: Settings) {
   // Nothing is played that a replay won't have.
   claim before Stage.play(_, played) { save(reading: played) returned _ }
 
+  // A reading is only kept once its own step has come.
+  claim before save(_, saved) {
+    last Stage.wait_for(_, awaited) returned _ and awaited == saved.step
+  }
+
   sampler = Sampler.new(shell_pid)
   file = io.create_new(path, none)
   add_line(file, recording.encode_settings(settings))
@@ -19,18 +24,21 @@ pub fn play(shell_pid: Int, path: Path, settings: Settings) {
     io.print_error("treeplay: pipes won't answer, since seeing them takes Linux 5.14 or later")
   }
 
+  // Each sample is taken ahead of its step, so that the time it takes doesn't delay the notes.
+  var sample = sampler.sample()
   stage.perform(settings, :in_time, (edit on_stage) => {
-    // Each sample is taken ahead of its step, so that the time it takes doesn't delay the notes.
-    while sampler.sample() is some(processes) {
+    while sample.take() is some(processes) {
       step = on_stage.upcoming_step()
       on_stage.wait_for(step)
-      if on_stage.has_missed(step) { continue }
+      if not on_stage.has_missed(step) {
+        reading = Reading { step, processes }
+        tasks.uncanceled(forever, () => {
+          save(file, reading)
+          on_stage.play(reading)
+        })
+      }
 
-      reading = Reading { step, processes }
-      tasks.uncanceled(forever, () => {
-        save(file, reading)
-        on_stage.play(reading)
-      })
+      sample = sampler.sample()
     }
   }) catch e {
     if e is not (stage.Interrupted(_) | io.Error(io.Error { reason: :canceled, .. })) { fail e }

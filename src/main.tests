@@ -1,8 +1,9 @@
 // These tests run the real main on a simulated machine.
 import server/scenarios {
-  CommandResult, HostProcess, read_file, remove_file, run_command, set_disk_fault, start_command,
-  wait, write_file,
+  CommandResult, HostProcess, main_host, read_file, remove_file, run_command, set_disk_fault,
+  start_command, wait, write_file,
 }
+import tasks
 import unix { SignalKind }
 import ./recording { encode_reading, encode_settings }
 import ./samples { c_major, process, reading, stat }
@@ -174,6 +175,91 @@ test "a second Ctrl-C doesn't cut off the last notes' endings" with scenarios {
     player.signal(:int)
     expect player.wait_for_exit(1s) == 128 + first.number
     expect_faithful_replay(player)
+  })
+}
+
+// A line of the score, and when the synthesizer got it.
+data Arrival { line: Text, due_ms: Int, heard_ms: Int }
+
+// Notes when each of a player's lines arrives.
+type Listener { player: HostProcess, began_ms: Int, arrivals: List<Arrival> = [] }
+
+const slack_ms = 2  // A sleep may last a millisecond too long, and so may the listener's.
+
+// The listener's clock starts with the first note.
+fn start_listening(arguments: Str) -> Listener {
+  write_file("/proc/7000/stat", stat(7000, "sh", 1))
+  player = start_command(arguments)
+  while player.stdout() == "" {
+    expect player.exit_code() is none
+    _ = tasks.sleep(1ms)
+  }
+
+  Listener { player, began_ms: scenarios.now() }
+}
+
+fn Listener.now_ms(self) -> Int { scenarios.now() - @began_ms }
+
+// Meanwhile the shell's child keeps being replaced, so that every step has a note.
+fn Listener.listen_until(edit self, end_ms: Int) {
+  while @now_ms() < end_ms {
+    for line in @player.stdout().lines()[@arrivals.size..] {
+      due_ms = line.cut(' ').0.to_int() else panic("a line has no time")
+      @arrivals.push(Arrival { line, due_ms, heard_ms: @now_ms() })
+    }
+
+    child = stat(7001, "ls", 7000, started: 2 + @now_ms())
+    main_host().edit_disk(disk => { disk.files["/proc/7001/stat"] = copy child.bytes })
+    _ = tasks.sleep(1ms)
+  }
+}
+
+fn Listener.interrupt(edit self) {
+  @player.signal(:int)
+  @listen_until(@now_ms() + 250)
+  expect @player.exit_code() == 130
+  expect_faithful_replay(@player)
+}
+
+fn Listener.expect_late_by_at_most(self, limit_ms: Int) {
+  for arrival in @arrivals {
+    expect -slack_ms <= arrival.heard_ms - arrival.due_ms <= limit_ms
+  }
+}
+
+fn Listener.starts(self) -> List<Arrival> { @arrivals.filter(each => each.line.contains(" on ")) }
+
+test "every step's events are printed when they're due, live and in a replay" with scenarios {
+  tempo = each(133, 300)
+  with_tool(() => {
+    var live = start_listening("play 7000 take --tempo {tempo}")
+    live.listen_until(1020)
+    live.interrupt()
+    live.expect_late_by_at_most(slack_ms)
+    for step in 0..10 {
+      expect live.starts().any(start => start.due_ms == step * 15_000 / tempo)
+    }
+
+    var again = start_listening("replay take")
+    again.listen_until(1200)
+    expect again.arrivals.size == live.arrivals.size
+    again.expect_late_by_at_most(slack_ms)
+  })
+}
+
+// At this tempo a step is 50 ms. The player is suspended as it waits for the step at 150 ms.
+test "a step that would be over half a step late is skipped" with scenarios {
+  (resumed_ms, next_ms) = each((170, 150), (180, 200), (205, 200), (230, 250), (1030, 1050))
+  with_tool(() => {
+    var listener = start_listening("play 7000 take --tempo 300")
+    listener.listen_until(110)
+    listener.player.signal(:stop)
+    listener.listen_until(resumed_ms)
+    listener.player.signal(:cont)
+    listener.listen_until(next_ms + 110)
+    listener.interrupt()
+    expect listener.starts().first_where(start => start.due_ms > 100)?.due_ms == next_ms
+    listener.expect_late_by_at_most(25)
   })
 }
 
