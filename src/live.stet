@@ -34,6 +34,7 @@ pub fn play(shell_pid: Int, path: Path, settings: Settings) {
         reading = Reading { step, processes }
         tasks.uncanceled(forever, () => {
           save(file, reading)
+          on_stage.wait_if_missed(step)  // The disk may have stalled.
           on_stage.play(reading)
         })
       }

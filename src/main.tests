@@ -263,6 +263,36 @@ test "a step that would be over half a step late is skipped" with scenarios {
   })
 }
 
+// The reading at 150 ms waits for the simulated disk, which tries again at 180, 220, 300 and 460.
+test "notes that a stalled disk has held up still come out on a step" with scenarios {
+  (freed_ms, expected_ms) = each((175, 200), (215, 250), (455, 500))
+  with_tool(() => {
+    var listener = start_listening("play 7000 take --tempo 300")
+    listener.listen_until(110)
+    set_disk_fault(:stalled("take"))
+    listener.listen_until(freed_ms)
+    set_disk_fault(:ok)
+    listener.listen_until(expected_ms + 110)
+    listener.interrupt()
+    held_up = listener.starts().first_where(start => start.due_ms == 150) else panic("it was lost")
+    expect (held_up.heard_ms - expected_ms).abs() <= slack_ms
+  })
+}
+
+test "the last notes end on a step, even if theirs was missed" with scenarios {
+  with_tool(() => {
+    var listener = start_listening("play 7000 take --tempo 300")
+    listener.listen_until(110)
+    listener.player.signal(:stop)
+    listener.listen_until(315)
+    listener.player.signal(:int)
+    listener.player.signal(:cont)
+    listener.interrupt()
+    ending = listener.arrivals.last() else panic("nothing was played")
+    expect ending.due_ms == 150 and (ending.heard_ms - 350).abs() <= slack_ms
+  })
+}
+
 test "a full disk ends a performance's notes, and what was played replays" with scenarios {
   with_tool(() => {
     player = start_playing()

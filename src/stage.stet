@@ -58,6 +58,14 @@ pub fn Stage.wait_for(self, step: Step) {
   if tasks.sleep(max(@time_until(step), 0s)) is not :woke { fail Interrupted {} }
 }
 
+// Events that can't be skipped wait for a later step if they've missed their own, to stay on the
+// beat.
+pub fn Stage.wait_if_missed(self, step: Step) {
+  if not @has_missed(step) { return }
+  nearest = @upcoming_step()
+  @wait_for(if @time_until(nearest) < 0s { nearest + 1 } else { nearest })
+}
+
 // A signal mustn't stop this print, or the endings that the band has handed over would be lost.
 pub fn Stage.play(edit self, reading: Reading) {
   require reading.step >= @next_step()
@@ -72,6 +80,7 @@ fn Stage.close(edit self) {
   events = @band.finish()
   tasks.uncanceled(forever, () => {
     @wait_for(@next_step())
+    @wait_if_missed(@next_step())
     @print(events)
   })
 }
