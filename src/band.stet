@@ -2,6 +2,7 @@
 // performance and its replay get the same events from it.
 import ./duets { Pipes }
 import ./family { Family }
+import ./folding { Seated }
 import ./keyboard { Cue, Event, Keyboard, after_hearing, is_playable }
 import ./music { Settings, Step, steps_per_bar }
 import ./readings { Identity, Reading, Tree }
@@ -35,6 +36,17 @@ pub fn Band.play(edit self, reading: Reading) -> List<Event> uses nothing {
   claim every event in result { is_playable(@keys.settings, reading.step, event) }
   claim every voice: Int { after_hearing(@keys.score, voice) != :confused }
 
+  // A note is in its leader's name, and in the register for all that's heard through that leader.
+  spec seats = seating.choose_leaders(reading.processes, old @leaders)
+  claim every event in result {
+    if event.starts is some(note) {
+      seats[event.voice] is some(leader)
+        and Seated { processes: reading.processes, members: @family.members, leaders: seats }.gives(
+          leader, note,
+        )
+    }
+  }
+
   processes = reading.processes
   @family.update(@keys.settings, reading)
   leaders = seating.choose_leaders(processes, @leaders)
@@ -56,12 +68,24 @@ pub fn Band.finish(edit self) -> List<Event> uses nothing {
 // Returns each voice with its processes added up, or none where it's free.
 fn Band.gather(self, processes: Tree, leaders: [Size?]) -> List<Voice?> {
   require leaders.size == @leaders.size and leaders.has(0)
+  proved require seating.is_one_voice_each(leaders)
   require processes.size == @family.members.size
   require every leader in leaders {
     if leader is some(at) { at < processes.size }
   }
 
   claim result.size == leaders.size
+
+  // A voice has the load, memory and pipes of just the running processes that are folded into it.
+  spec seated = Seated { processes, members: @family.members, leaders }
+  claim every number, leader in leaders {
+    match leader {
+      none => result[number] is none
+      some(at) => result[number] is some(voice)
+        and voice.pid == processes[at].pid
+        and seated.adds_up_to(voice, at, processes.size)
+    }
+  }
 
   members = @family.members
   var ensemble = List<Voice?>.filled(leaders.size, none)
@@ -72,6 +96,16 @@ fn Band.gather(self, processes: Tree, leaders: [Size?]) -> List<Voice?> {
   }
 
   for at, number in seating.fold(processes, leaders) {
+    invariant ensemble.size == leaders.size
+    invariant every seat, leader in leaders {
+      match leader {
+        none => ensemble[seat] is none
+        some(first) => ensemble[seat] is some(gathered)
+          and gathered.pid == processes[first].pid
+          and seated.adds_up_to(gathered, first, at)
+      }
+    }
+
     edit voice = ensemble[number] else panic("a process only folds into a voice that has a leader")
     if not processes[at].is_stopped { voice.add(processes[at], members[at]) }
   }
@@ -81,6 +115,13 @@ fn Band.gather(self, processes: Tree, leaders: [Size?]) -> List<Voice?> {
 
 fn cues_at(step: Step, ensemble: [Voice?]) -> List<Cue> {
   claim result.size == ensemble.size
+  claim every number, cue in result {
+    if cue is :strike(note) {
+      ensemble[number] is some(voice)
+        and note.pid == voice.pid
+        and note.octave == voices.octave_at(voice.memory_kib)
+    }
+  }
 
   (in_bar, is_even_bar) = (step % steps_per_bar, step / steps_per_bar % 2 == 0)
   parts = duets.cast(ensemble.map(voice => voice?.pipes else Pipes {}))

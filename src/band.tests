@@ -95,6 +95,21 @@ test "a folded process's pipe is answered by its ancestor" {
   expect not notes(events, 0, 2).is_empty() and not notes(events, 1, 3).is_empty()
 }
 
+test "a stopped process adds no load, memory or pipes to its ancestor's voice" {
+  (voices, parent) = each((3, 0), (3, 1), (4, 1))
+  trio = Settings { ..c_major, voices }
+  running = [process(2, "make"), reader()]
+  stopped = Process {
+    ..process(4, "cc", parent),
+    is_stopped: true,
+    memory_kib: 200_000,
+    writes: [77],
+  }
+
+  expect perform(trio, step => running[..] + [working(stopped, step, 100)])
+    == perform(trio, _ => copy running[..])
+}
+
 test "holding both ends of a pipe joins a process to nobody" {
   events = perform(c_major, _ => [Process { ..writer(), reads: [77] }, reader()])
   expect notes(events, 1, 3).size == 3 and notes(events, 2, 2).size == 3

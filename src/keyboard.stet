@@ -71,6 +71,13 @@ pub fn Keyboard.play(edit self, step: Step, cues: [Cue]) -> List<Event> {
   require cues.size == @settings.voices
   claim @score == old @score + result and @settings == old @settings
   claim every event in result { is_playable(@settings, step, event) }
+  claim every event in result {
+    if event.starts is some(note) {
+      cues[event.voice] == :strike(note)
+        and event.pitch == @settings.pitch(note.octave, note.degree)
+    }
+  }
+
   claim every voice, cue in cues {
     match cue {
       :strike(note) =>

@@ -4,6 +4,12 @@
 // Processes are named by their positions in the reading.
 import ./readings { Identity, Tree }
 
+pub spec fn is_one_voice_each(leaders: [Size?]) -> Bool {
+  every a in 0..leaders.size {
+    every b in 0..leaders.size { a == b or leaders[a] is none or leaders[a] != leaders[b] }
+  }
+}
+
 // Returns the leader of each voice, given who led it before. The shell always leads the first. A
 // process keeps its voice until it stops or exits, and a free voice goes to the first one in the
 // reading that has none.
@@ -11,8 +17,12 @@ pub fn choose_leaders(processes: Tree, earlier: [Identity?]) -> List<Size?> {
   require earlier.size > 0
   claim result.size == earlier.size and result[0] == 0
   claim every leader in result {
-    if leader is some(at) { at < processes.size }
+    if leader is some(at) {
+      at < processes.size and (at == 0 or not processes[at].is_stopped)
+    }
   }
+
+  claim is_one_voice_each(result)
 
   // Nobody is folded while there's a voice to spare.
   claim if result.has(none) {

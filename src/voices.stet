@@ -9,13 +9,13 @@ import ./readings { Process }
 // A leader, and the totals of it and the processes that are folded into it. `is_new` is true at the
 // step when the leader takes the voice.
 pub type Voice {
-  pid: Size,
+  pub readonly pid: Size,
   name: Text,
   phrase: Phrase,
   is_new: Bool,
-  load: Load = 0,
-  memory_kib: Size = 0,
-  process_count: Size = 0,
+  pub readonly load: Load = 0,
+  pub readonly memory_kib: Size = 0,
+  pub readonly process_count: Size = 0,
   pub readonly pipes: Pipes = Pipes {},
 }
 
@@ -39,10 +39,10 @@ pub fn Voice.add(edit self, process: Process, member: Member) {
 // The square root lets a light load be heard.
 fn density_at(load: Load) -> Density { min(min_density + (load / 5).isqrt(), steps_per_bar) }
 
-const deepest_kib = 1_048_576
+pub const deepest_kib = 1_048_576
 
 // The register drops an octave for each eightfold growth, from 2 MiB to 1 GiB.
-table octave_at(memory_kib: Size) -> Octave {
+pub table octave_at(memory_kib: Size) -> Octave {
   0..=2047            => 5
   2048..=16_383       => 4
   16_384..=131_071    => 3
