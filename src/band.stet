@@ -3,7 +3,7 @@
 import ./duets { Pipes }
 import ./family { Family }
 import ./folding { Seated }
-import ./keyboard { Cue, Event, Keyboard, after_hearing, is_playable }
+import ./keyboard { Cue, Event, Keyboard, after_hearing, is_playable, ringing }
 import ./music { Settings, Step, steps_per_bar }
 import ./readings { Identity, Reading, Tree }
 import ./seating
@@ -17,6 +17,9 @@ pub type Band {
   pub readonly next_step: Step,
 }
   claim @leaders.size == @keys.settings.voices
+  claim every voice, leader in @leaders {
+    if ringing(@keys.score, voice)?.starts is some(note) { leader == note.player }
+  }
 
 pub fn Band.new(settings: Settings) -> Band {
   claim result.keys.settings == settings and result.keys.score.size == 0
@@ -35,6 +38,15 @@ pub fn Band.play(edit self, reading: Reading) -> List<Event> uses nothing {
   claim @keys.score == old @keys.score + result and @keys.settings == old @keys.settings
   claim every event in result { is_playable(@keys.settings, reading.step, event) }
   claim every voice: Int { after_hearing(@keys.score, voice) != :confused }
+
+  // No note rings past a reading in which its process is gone or, unless it's the shell, stopped.
+  claim every voice: Int {
+    if ringing(@keys.score, voice)?.starts is some(note) {
+      any at, process in reading.processes {
+        process.identity() == note.player and (at == 0 or not process.is_stopped)
+      }
+    }
+  }
 
   // A note is in its leader's name, and in the register for all that's heard through that leader.
   spec seats = seating.choose_leaders(reading.processes, old @leaders)
@@ -82,7 +94,8 @@ fn Band.gather(self, processes: Tree, leaders: [Size?]) -> List<Voice?> {
     match leader {
       none => result[number] is none
       some(at) => result[number] is some(voice)
-        and voice.pid == processes[at].pid
+        and voice.leader == processes[at].identity()
+        and voice.is_new == (@leaders[number] != voice.leader)
         and seated.adds_up_to(voice, at, processes.size)
     }
   }
@@ -101,7 +114,8 @@ fn Band.gather(self, processes: Tree, leaders: [Size?]) -> List<Voice?> {
       match leader {
         none => ensemble[seat] is none
         some(first) => ensemble[seat] is some(gathered)
-          and gathered.pid == processes[first].pid
+          and gathered.leader == processes[first].identity()
+          and gathered.is_new == (@leaders[seat] != gathered.leader)
           and seated.adds_up_to(gathered, first, at)
       }
     }
@@ -116,10 +130,12 @@ fn Band.gather(self, processes: Tree, leaders: [Size?]) -> List<Voice?> {
 fn cues_at(step: Step, ensemble: [Voice?]) -> List<Cue> {
   claim result.size == ensemble.size
   claim every number, cue in result {
-    if cue is :strike(note) {
-      ensemble[number] is some(voice)
-        and note.pid == voice.pid
+    match cue {
+      :strike(note) => ensemble[number] is some(voice)
+        and note.player == voice.leader
         and note.octave == voices.octave_at(voice.memory_kib)
+      :hold => ensemble[number] is some(voice) and not voice.is_new
+      :silence => true
     }
   }
 

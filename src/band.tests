@@ -49,6 +49,16 @@ test "a process that's seen only once plays one note, which ends when it vanishe
   expect start.starts?.name == "ls" and end.starts is none and end.step == start.step + 1
 }
 
+test "a note ends when its process vanishes, even if another has taken its pid" {
+  events = perform(c_major, step => [
+    Process { ..process(2, "ls"), started: if step == 0 { 1 } else { 2 } },
+  ])
+  expect events
+      .filter(event => event.voice == 1 and event.step <= 1)
+      .map(event => event.starts?.player.started)
+    == [1, none, 2]
+}
+
 test "a stopped process is silent until it's continued" {
   events = perform(c_major, step => [Process { ..process(2, "yes"), is_stopped: 16 <= step < 32 }])
   expect not events.any(event => event.voice == 1 and 16 < event.step < 32)
@@ -150,7 +160,7 @@ test "in any family, only processes that are running sound, each in one voice" (
 
     for event in band.play(reading(band.next_step + gap % 3, descendants)) {
       if event.starts is some(note) {
-        sounding[event.voice] = note.pid
+        sounding[event.voice] = note.player.pid
       } else {
         sounding.swap_remove(event.voice)
       }

@@ -56,9 +56,9 @@ pub spec fn Seated.adds_up_to(self, voice: Voice, leader: Int, end: Int) -> Bool
     }
 }
 
-// Whether `note` has the pid of `leader`, and the octave for all that's heard through it.
+// Whether `note` is played by `leader`, in the octave for all that's heard through it.
 pub spec fn Seated.gives(self, leader: Int, note: Note) -> Bool {
   0 <= leader < @processes.size
-    and note.pid == @processes[leader].pid
+    and note.player == @processes[leader].identity()
     and note.octave == octave_at(min(@totals(leader, @processes.size).memory_kib, deepest_kib))
 }

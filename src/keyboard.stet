@@ -1,11 +1,12 @@
 // Turns what each voice wants to play into note events. No other module can make an event, so this
 // one alone answers for every note's ending.
 import ./music { Degree, Octave, Pitch, Settings, Step, is_in_scale }
+import ./readings { Identity }
 
 pub type Velocity = Int where 1 <= it <= 127  // In MIDI, 0 would end the note.
 
-// `pid` and `name` say which process plays the note.
-pub data Note { octave: Octave, degree: Degree, velocity: Velocity, pid: Int, name: Text }
+// `player` and `name` say which process plays the note.
+pub data Note { octave: Octave, degree: Degree, velocity: Velocity, player: Identity, name: Text }
 
 // What a voice does at one step. With `hold`, its note may ring on.
 pub type Cue = strike(Note) | hold | silence
@@ -35,26 +36,35 @@ pub spec fn after_hearing(events: [Event], voice: Int) -> Synthesizer {
   }
 }
 
+// The event that started a voice's note, if that hasn't ended yet.
+pub spec fn ringing(events: [Event], voice: Int) -> Event? {
+  last = try events.last()
+  if last.voice != voice { return ringing(events[..events.size - 1], voice) }
+  if last.starts is none { none } else { last }
+}
+
 pub spec fn is_playable(settings: Settings, step: Int, event: Event) -> Bool {
   event.step == step and event.voice < settings.voices and is_in_scale(settings, event.pitch)
 }
 
-data Held { pitch: Pitch, since: Step }
-
-spec fn as_heard(held: Held?) -> Synthesizer {
+spec fn as_heard(held: Event?) -> Synthesizer {
   if held is some(note) { :sounding(note.pitch) } else { :silent }
 }
 
-// `score` is every event that has been returned so far.
+// `held` has the start of each voice's note, and `score` is every event that has been returned so
+// far.
 pub type Keyboard {
   pub readonly settings: Settings,
-  held: List<Held?>,
+  held: List<Event?>,
   pub readonly score: ProofOnly<List<Event>> = proof_only([]),
 }
   claim @held.size == @settings.voices
   claim every voice: Int {
     after_hearing(@score, voice)
       == if 0 <= voice < @held.size { as_heard(@held[voice]) } else { :silent }
+  }
+  claim every voice: Int {
+    ringing(@score, voice) == if 0 <= voice < @held.size { @held[voice] } else { none }
   }
   claim every held in @held {
     if held is some(note) { is_in_scale(@settings, note.pitch) }
@@ -63,7 +73,7 @@ pub type Keyboard {
 pub fn Keyboard.new(settings: Settings) -> Keyboard {
   claim result.settings == settings and result.score.size == 0
 
-  Keyboard { settings, held: List<Held?>.filled(settings.voices, none) }
+  Keyboard { settings, held: List<Event?>.filled(settings.voices, none) }
 }
 
 // Plays one step, given a cue for each voice.
@@ -87,11 +97,20 @@ pub fn Keyboard.play(edit self, step: Step, cues: [Cue]) -> List<Event> {
     }
   }
 
+  claim every voice, cue in cues {
+    now = ringing(@score, voice)
+    match cue {
+      :strike(note) => now?.starts == note
+      :silence => now is none
+      :hold => now is none or now == ringing(old @score, voice)
+    }
+  }
+
   // Every ending comes first, so that two voices can share a channel and pass a pitch between them.
   var events = List<Event>()
   for voice, cue in cues {
     held = @held[voice] else continue
-    if cue is not :hold or step - held.since >= longest_note { @release(step, voice, edit events) }
+    if cue is not :hold or step - held.step >= longest_note { @release(step, voice, edit events) }
   }
 
   for voice, cue in cues {
@@ -106,6 +125,7 @@ pub fn Keyboard.finish(edit self, step: Step) -> List<Event> {
   claim @score == old @score + result and @settings == old @settings
   claim every event in result { is_playable(@settings, step, event) }
   claim every voice: Int { after_hearing(@score, voice) == :silent }
+  claim every voice: Int { ringing(@score, voice) is none }
 
   @play(step, List<Cue>.filled(@settings.voices, :silence))
 }
@@ -115,7 +135,7 @@ fn Keyboard.press(edit self, step: Step, voice: Size, note: Note, edit events: L
 
   pitch = @settings.pitch(note.octave, note.degree)
   event = Event { step, voice, pitch, starts: note }
-  @held[voice] = Held { pitch, since: step }
+  @held[voice] = event
   @score = proof_only(@score + [event])
   events.push(event)
 }

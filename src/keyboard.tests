@@ -1,7 +1,13 @@
 const duo = Settings { tempo: 120, key: :c, scale: :major, voices: 2 }
 
 fn strike(degree: Degree) -> Cue {
-  :strike(Note { octave: 4, degree, velocity: 80, pid: 1, name: "sh" })
+  :strike(Note {
+    octave: 4,
+    degree,
+    velocity: 80,
+    player: Identity { pid: 1, started: 1 },
+    name: "sh",
+  })
 }
 
 fn brief(events: [Event]) -> Text {

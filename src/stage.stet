@@ -94,7 +94,7 @@ fn Stage.print(self, events: [Event]) {
 fn line(settings: Settings, event: Event) -> Text {
   (ms, voice) = (settings.ms_at(event.step), event.voice + 1)
   note = event.starts else return "{ms} off {voice} {event.pitch}\n"
-  "{ms} on {voice} {event.pitch} {note.velocity} {note.pid} {one_word(note.name)}\n"
+  "{ms} on {voice} {event.pitch} {note.velocity} {note.player.pid} {one_word(note.name)}\n"
 }
 
 // A process chooses its own name, which mustn't be able to add a field or a line.

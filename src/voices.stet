@@ -4,15 +4,15 @@ import ./family { Load, Member, full_load }
 import ./keyboard { Cue, Note, Velocity }
 import ./music { Degree, Octave, steps_per_bar, steps_per_beat }
 import ./phrases { Density, Phrase, Position, min_density }
-import ./readings { Process }
+import ./readings { Identity, Process }
 
 // A leader, and the totals of it and the processes that are folded into it. `is_new` is true at the
 // step when the leader takes the voice.
 pub type Voice {
-  pub readonly pid: Size,
+  pub readonly leader: Identity,
   name: Text,
   phrase: Phrase,
-  is_new: Bool,
+  pub readonly is_new: Bool,
   pub readonly load: Load = 0,
   pub readonly memory_kib: Size = 0,
   pub readonly process_count: Size = 0,
@@ -21,7 +21,7 @@ pub type Voice {
 
 // The totals start empty, so `add` the leader too.
 pub fn Voice.led_by(leader: Process, member: Member, is_new: Bool) -> Voice {
-  Voice { pid: leader.pid, name: leader.name, phrase: member.phrase, is_new }
+  Voice { leader: leader.identity(), name: leader.name, phrase: member.phrase, is_new }
 }
 
 pub fn Voice.add(edit self, process: Process, member: Member) {
@@ -81,7 +81,7 @@ fn Voice.cue(self, step: Position, phrase: Phrase, source: Position) -> Cue {
     octave: octave_at(@memory_kib),
     degree,
     velocity: @velocity(step),
-    pid: @pid,
+    player: @leader,
     name: @name,
   })
 }
