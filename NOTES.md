@@ -1,6 +1,10 @@
 # Notes
 
 ## Open questions about the spec
+- **Should an old recording keep a fault that was performed?** In recordings of version 1, a note
+  rings through skipped steps, and so can last longer than a beat. The spec says that the same saved
+  readings always give the same score, so those still replay as they were performed. New recordings
+  are version 2. Change an old one's first line to `"version":2` to hear it by today's rules.
 - **Does the shell itself play?** The spec only names its descendants. Here it does, always, so that
   its children have a phrase to inherit and every excess voice has a sounding ancestor.
 - **What does the synthesizer read?** The spec names no format. Here it's a line of text for each
@@ -20,7 +24,8 @@
 7. An earlier recording is never overwritten.
 
 ## Other rules
-- A voice plays one note at a time. A note rings until that voice's next, for a beat at most.
+- A voice plays one note at a time. A note rings until that voice's next, for a beat at most, even
+  if steps are skipped. The exception is a recording of version 1, as above.
 - A process that takes a voice sounds at once, unless it's waiting for its turn on a pipe. One that
   starts and exits between two readings isn't heard.
 - A process keeps its voice until it stops or exits. A free voice goes to the folded process that's

@@ -59,9 +59,9 @@ hour for each process, at the default tempo.
 
 - A step that would be over half a step late is skipped, so the beat never slips. Following 500
   processes took a fifth of a core at the default tempo, and with 3,000 one step in four was skipped.
-- Events that can't be skipped, because the disk stalled as their reading was saved or because they
-  end the performance, are printed at a later step if they miss their own. A replay that has been
-  held up prints all that it missed at once.
+- Some events can't be skipped: endings, and those whose reading was being saved when the disk
+  stalled. If they miss their step they're printed at a later one, and still show the time when they
+  were due. A replay that has been held up prints all that it missed at once.
 - treeplay ends its notes when the shell exits, when something fails, and at a signal that ends a
   program, however often that's sent. It can't after SIGKILL, SIGSTKFLT or a signal for a crash
   (SIGABRT, SIGBUS, SIGFPE, SIGILL, SIGSEGV, SIGSYS or SIGTRAP). Nor can it if the synthesizer has

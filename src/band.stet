@@ -3,15 +3,20 @@
 import ./duets { Pipes }
 import ./family { Family }
 import ./folding { Seated }
-import ./keyboard { Cue, Event, Keyboard, after_hearing, is_playable, ringing }
+import ./keyboard {
+  Cue, Event, Keyboard, after_hearing, are_brief, are_brief_until, is_playable, ringing,
+}
 import ./music { Settings, Step, steps_per_bar }
 import ./readings { Identity, Reading, Tree }
 import ./seating
+import ./versions { Version }
 import ./voices { Voice }
 
-// `leaders` says who led each voice at the latest reading, and `next_step` is the step after that.
+// `leaders` says who led each voice at the latest reading, and `next_step` is the first that's
+// still to be played.
 pub type Band {
   pub readonly keys: Keyboard,
+  pub readonly version: Version,
   family: Family,
   leaders: List<Identity?>,
   pub readonly next_step: Step,
@@ -21,22 +26,35 @@ pub type Band {
     if ringing(@keys.score, voice)?.starts is some(note) { leader == note.player }
   }
 
-pub fn Band.new(settings: Settings) -> Band {
-  claim result.keys.settings == settings and result.keys.score.size == 0
+  // No note rings for more than a beat, however far apart the readings are.
+  claim @version == 1 or are_brief_until(@keys.score, @next_step)
+
+pub fn Band.new(settings: Settings, version: Version = versions.latest) -> Band {
+  claim result.keys.settings == settings
+    and result.keys.score.size == 0
+    and result.version == version
 
   Band {
     keys: Keyboard.new(settings),
+    version,
     family: Family.new(),
     leaders: List<Identity?>.filled(settings.voices, none),
     next_step: 0,
   }
 }
 
-// Returns the events at the reading's step.
+// Returns the events at the reading's step, after any endings in the steps that were skipped.
 pub fn Band.play(edit self, reading: Reading) -> List<Event> uses nothing {
   require reading.step >= @next_step
   claim @keys.score == old @keys.score + result and @keys.settings == old @keys.settings
-  claim every event in result { is_playable(@keys.settings, reading.step, event) }
+  claim @next_step == reading.step + 1 and @version == old @version
+  claim every event in result {
+    is_playable(@keys.settings, event.step, event)
+      and old @next_step <= event.step <= reading.step
+      and (event.step == reading.step or event.starts is none)
+  }
+
+  claim every at in 1..result.size { result[at - 1].step <= result[at].step }
   claim every voice: Int { after_hearing(@keys.score, voice) != :confused }
 
   // No note rings past a reading in which its process is gone or, unless it's the shell, stopped.
@@ -59,13 +77,46 @@ pub fn Band.play(edit self, reading: Reading) -> List<Event> uses nothing {
     }
   }
 
+  var endings = List<Event>()
+  while @needs_rest_before(reading.step) {
+    invariant @keys.score == old @keys.score + endings and @keys.settings == old @keys.settings
+    invariant @leaders == old @leaders and @version == old @version
+    invariant old @next_step <= @next_step <= reading.step
+    invariant every event in endings {
+      is_playable(@keys.settings, event.step, event)
+        and old @next_step <= event.step < @next_step
+        and event.starts is none
+    }
+
+    invariant every at in 1..endings.size { endings[at - 1].step <= endings[at].step }
+
+    endings.append(@rest())
+  }
+
   processes = reading.processes
   @family.update(@keys.settings, reading)
   leaders = seating.choose_leaders(processes, @leaders)
   cues = cues_at(reading.step, @gather(processes, leaders))
   @leaders = leaders.map(leader => leader.map(at => processes[at].identity()))
   @next_step = reading.step + 1
-  @keys.play(reading.step, cues)
+  endings + @keys.play(reading.step, cues)
+}
+
+pub fn Band.needs_rest_before(self, step: Step) -> Bool {
+  versions.ends_notes_between_readings(@version) and @next_step < step and not @keys.is_silent()
+}
+
+// Passes a step that has no reading, and returns the endings of the notes whose beat is up.
+pub fn Band.rest(edit self) -> List<Event> uses nothing {
+  require @next_step < music.last_step
+  claim @keys.score == old @keys.score + result and @keys.settings == old @keys.settings
+  claim every event in result {
+    is_playable(@keys.settings, old @next_step, event) and event.starts is none
+  }
+
+  events = @keys.play(@next_step, List<Cue>.filled(@leaders.size, :hold))
+  @next_step += 1
+  events
 }
 
 // Ends the performance, at the step after its last reading.
@@ -73,6 +124,7 @@ pub fn Band.finish(edit self) -> List<Event> uses nothing {
   claim @keys.score == old @keys.score + result and @keys.settings == old @keys.settings
   claim every event in result { is_playable(@keys.settings, @next_step, event) }
   claim every voice: Int { after_hearing(@keys.score, voice) == :silent }
+  claim @version == 1 or are_brief(@keys.score)
 
   @keys.finish(@next_step)
 }

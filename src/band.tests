@@ -125,6 +125,21 @@ test "holding both ends of a pipe joins a process to nobody" {
   expect notes(events, 1, 3).size == 3 and notes(events, 2, 2).size == 3
 }
 
+test "a note ends after a beat, however late the next reading is" {
+  next = each(4, 5, 100, music.last_step - 1)
+  var band = Band.new(c_major)
+  _ = band.play(reading(0, []))
+  expect band.play(reading(next, []))[0].step == 4
+}
+
+test "notes that started at different steps end in order between two readings" {
+  var band = Band.new(c_major)
+  _ = band.play(reading(5, [process(2, "ls")]))
+  _ = band.play(reading(6, [process(2, "ls")]))
+  expect band.play(reading(17, [])).map(event => (Int(event.step), Int(event.voice)))
+    == [(9, 1), (10, 0)]
+}
+
 type Few = Size where it < 6
 
 // Few pids, names and pipes, so that they meet again from one reading to the next.
@@ -174,7 +189,7 @@ test "in any family, only processes that are running sound, each in one voice" (
   }
 }
 
-// If this fails, recordings that people have kept would sound different. See `recording.Version`.
+// If this fails, recordings that people have kept would sound different. See `versions.Version`.
 test "a family sounds the same in every release" {
   events = perform(c_major, step => [
     working(writer(), step, 100),

@@ -43,6 +43,22 @@ pub spec fn ringing(events: [Event], voice: Int) -> Event? {
   if last.starts is none { none } else { last }
 }
 
+// Whether each note that has ended rang for a beat at most.
+pub spec fn are_brief(events: [Event]) -> Bool {
+  last = events.last() else return true
+  earlier = events[..events.size - 1]
+  are_brief(earlier) and ends_within_a_beat(ringing(earlier, last.voice), last.step)
+}
+
+spec fn ends_within_a_beat(start: Event?, end: Int) -> Bool {
+  if start is some(event) { end - event.step <= 4 } else { true }
+}
+
+// Whether that's so, and would still be if the other notes ended at `step`.
+pub spec fn are_brief_until(events: [Event], step: Int) -> Bool {
+  are_brief(events) and every voice: Int { ends_within_a_beat(ringing(events, voice), step) }
+}
+
 pub spec fn is_playable(settings: Settings, step: Int, event: Event) -> Bool {
   event.step == step and event.voice < settings.voices and is_in_scale(settings, event.pitch)
 }
@@ -76,11 +92,14 @@ pub fn Keyboard.new(settings: Settings) -> Keyboard {
   Keyboard { settings, held: List<Event?>.filled(settings.voices, none) }
 }
 
+pub fn Keyboard.is_silent(self) -> Bool { @held.all(held => held is none) }
+
 // Plays one step, given a cue for each voice.
 pub fn Keyboard.play(edit self, step: Step, cues: [Cue]) -> List<Event> {
   require cues.size == @settings.voices
   claim @score == old @score + result and @settings == old @settings
   claim every event in result { is_playable(@settings, step, event) }
+  claim if are_brief_until(old @score, step) { are_brief_until(@score, step + 1) }
   claim every event in result {
     if event.starts is some(note) {
       cues[event.voice] == :strike(note)

@@ -6,6 +6,7 @@ import ./procfs { Sampler }
 import ./readings { Reading }
 import ./recording
 import ./stage { Stage }
+import ./versions
 
 // Plays until the shell exits or a signal arrives.
 pub fn play(shell_pid: Int, path: Path, settings: Settings) {
@@ -26,7 +27,7 @@ pub fn play(shell_pid: Int, path: Path, settings: Settings) {
 
   // Each sample is taken ahead of its step, so that the time it takes doesn't delay the notes.
   var sample = sampler.sample()
-  stage.perform(settings, :in_time, (edit on_stage) => {
+  stage.perform(settings, versions.latest, :in_time, (edit on_stage) => {
     while sample.take() is some(processes) {
       step = on_stage.upcoming_step()
       on_stage.wait_for(step)

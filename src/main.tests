@@ -74,6 +74,34 @@ test "a signal ends the notes of a replay" with scenarios {
   })
 }
 
+// The performance was suspended just after its first step.
+fn suspended_take(version: Int) -> Text {
+  header = encode_settings(c_major).replace(`"version":2`, "\"version\":{version}")
+  "{header}\n{encode_reading(reading(0, []))}\n{encode_reading(reading(100, []))}\n"
+}
+
+test "a replay ends a note after a beat, without waiting for the next reading" with scenarios {
+  with_tool(() => {
+    write_file("take", suspended_take(2))
+    score = "0 on 1 72 68 1 sh\n500 off 1 72\n"
+    expect run_command("replay take --fast") == CommandResult { stdout: score }
+
+    var listener = start_listening("replay take")
+    listener.listen_until(600)
+    expect listener.player.stdout() == score
+    listener.expect_late_by_at_most(slack_ms)
+    expect listener.player.wait_for_exit(13s) == 0 and listener.player.stdout() == score
+  })
+}
+
+test "a recording of version 1 keeps the long note that was performed" with scenarios {
+  with_tool(() => {
+    write_file("take", suspended_take(1))
+    expect run_command("replay take --fast")
+      == CommandResult { stdout: "0 on 1 72 68 1 sh\n12500 off 1 72\n" }
+  })
+}
+
 test "a process's name can't forge an event" with scenarios {
   with_tool(() => {
     write_file("take", short_take("a\n0 on 1 é"))
@@ -259,7 +287,14 @@ test "a step that would be over half a step late is skipped" with scenarios {
     listener.listen_until(next_ms + 110)
     listener.interrupt()
     expect listener.starts().first_where(start => start.due_ms > 100)?.due_ms == next_ms
-    listener.expect_late_by_at_most(25)
+    for arrival in listener.arrivals {
+      // An ending can't be skipped, so it comes with the next step that's played.
+      was_skipped = 100 < arrival.due_ms < next_ms
+      expect not was_skipped or arrival.line.contains(" off ")
+      expect -slack_ms
+        <= arrival.heard_ms - (if was_skipped { next_ms } else { arrival.due_ms })
+        <= 25
+    }
   })
 }
 

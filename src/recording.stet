@@ -2,15 +2,16 @@
 import json { Json }
 import ./music { Settings }
 import ./readings { Reading }
+import ./versions { Version }
 
-// A release that changes how readings sound needs a new version.
-type Version = Int where it == 1, "isn't one that this program can play"
+pub data Header { version: Version, settings: Settings }
+pub Header is Json { is_saved = true }
 
-data Header { version: Version, settings: Settings }
-Header is Json { is_saved = true }
+pub fn encode_settings(settings: Settings) -> Text {
+  json.encode(Header { version: versions.latest, settings })
+}
 
-pub fn encode_settings(settings: Settings) -> Text { json.encode(Header { version: 1, settings }) }
-pub fn decode_settings(line: [u8]) -> Settings { json.decode_saved<Header>(line).settings }
+pub fn decode_header(line: [u8]) -> Header { json.decode_saved<Header>(line) }
 
 pub fn encode_reading(reading: Reading) -> Text { json.encode(reading) }
 pub fn decode_reading(line: [u8]) -> Reading { json.decode_saved<Reading>(line) }
@@ -19,6 +20,6 @@ pub fn decode_reading(line: [u8]) -> Reading { json.decode_saved<Reading>(line) 
 pub fn reads_back(settings: Settings, reading: Reading) -> Bool {
   claim succeeds and result
 
-  decode_settings(encode_settings(settings)) == settings
+  decode_header(encode_settings(settings)) == Header { version: versions.latest, settings }
     and decode_reading(encode_reading(reading)) == reading
 }

@@ -9,12 +9,10 @@ pub data Damaged { line_number: Int, problem: LogLine }
 // fails.
 pub fn replay(path: Path, pace: Pace) {
   var reader = io.reader(path), line_number = 1
-  header = reader.read_line() else fail Damaged { line_number, problem: "the file is empty" }
-  settings = recording.decode_settings(header) catch e {
-    fail Damaged { line_number, problem: "{e}" }
-  }
+  first = reader.read_line() else fail Damaged { line_number, problem: "the file is empty" }
+  header = recording.decode_header(first) catch e { fail Damaged { line_number, problem: "{e}" } }
 
-  stage.perform(settings, pace, (edit on_stage) => {
+  stage.perform(header.settings, header.version, pace, (edit on_stage) => {
     while reader.read_line() is some(line) {
       line_number += 1
       reading = recording.decode_reading(line) catch e {
@@ -25,6 +23,7 @@ pub fn replay(path: Path, pace: Pace) {
         fail Damaged { line_number, problem: "its step isn't after the one before" }
       }
 
+      on_stage.rest_until(reading.step)
       on_stage.wait_for(reading.step)
       on_stage.play(reading)
     }

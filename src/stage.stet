@@ -6,6 +6,7 @@ import ./band { Band }
 import ./keyboard { Event }
 import ./music { Settings, Step }
 import ./readings { Reading, ReadingStep }
+import ./versions { Version }
 
 pub type Pace = in_time | at_once
 
@@ -17,12 +18,13 @@ pub type Stage { band: Band, pace: Pace, began: MonotonicTime }
 // Runs a performance, and then ends the notes that are still sounding, even if `show` failed.
 pub fn perform<E>(
   settings: Settings,
+  version: Version,
   pace: Pace,
   show: fn(edit Stage) fails E | io.Error | Interrupted,
 ) {
   claim Stage.close called
 
-  var stage = Stage { band: Band.new(settings), pace, began: Clock.monotonic() }
+  var stage = Stage { band: Band.new(settings, version), pace, began: Clock.monotonic() }
   show(edit stage) catch e {
     stage.close() catch _ {}  // The first failure is the one to report.
     fail e
@@ -64,6 +66,19 @@ pub fn Stage.wait_if_missed(self, step: Step) {
   if not @has_missed(step) { return }
   nearest = @upcoming_step()
   @wait_for(if @time_until(nearest) < 0s { nearest + 1 } else { nearest })
+}
+
+// Ends each note in time, if its beat runs out before the reading at `step`. A live performance
+// can't do this, since it has already missed the steps that it has no reading for.
+pub fn Stage.rest_until(edit self, step: Step) {
+  require step >= @next_step()
+  claim step >= @next_step()
+
+  while @band.needs_rest_before(step) {
+    @wait_for(@next_step())
+    events = @band.rest()
+    tasks.uncanceled(forever, () => @print(events))
+  }
 }
 
 // A signal mustn't stop this print, or the endings that the band has handed over would be lost.

@@ -1,0 +1,8 @@
+// A recording has to keep the score that was performed. So a change to how readings sound needs a
+// new version, and a recording is always played by the rules of the version that made it.
+
+pub const latest = 2
+pub type Version = Int where 1 <= it <= latest, "isn't one that this program can play"
+
+// In version 1, a note rang on through skipped steps, however many there were.
+pub fn ends_notes_between_readings(version: Version) -> Bool { version >= 2 }
