@@ -2,9 +2,10 @@
 
 ## Open questions about the spec
 - **Should an old recording keep a fault that was performed?** In recordings of version 1, a note
-  rings through skipped steps, and so can last longer than a beat. The spec says that the same saved
-  readings always give the same score, so those still replay as they were performed. New recordings
-  are version 2. Change an old one's first line to `"version":2` to hear it by today's rules.
+  rings through skipped steps, and so can last longer than a beat, and two siblings with one name
+  can share a phrase. The spec says that the same saved readings always give the same score, so
+  those still replay as they were performed. New recordings are version 2. Change an old one's first
+  line to `"version":2` to hear it by today's rules.
 - **Does the shell itself play?** The spec only names its descendants. Here it does, always, so that
   its children have a phrase to inherit and every excess voice has a sounding ancestor.
 - **What does the synthesizer read?** The spec names no format. Here it's a line of text for each

@@ -37,7 +37,7 @@ pub fn Band.new(settings: Settings, version: Version = versions.latest) -> Band 
   Band {
     keys: Keyboard.new(settings),
     version,
-    family: Family.new(),
+    family: Family.new(version),
     leaders: List<Identity?>.filled(settings.voices, none),
     next_step: 0,
   }

@@ -2,6 +2,7 @@
 import ./music { Settings }
 import ./phrases { Phrase }
 import ./readings { Identity, Process, Reading }
+import ./versions { Version }
 
 // Recent processor use, in thousandths of a core. More than a core counts as one.
 pub const full_load = 1000
@@ -17,9 +18,9 @@ pub type Member {
 }
 
 // `members` has one for each process of the latest reading, in the same order.
-pub type Family { pub readonly members: List<Member>, read_at_ms: Size }
+pub type Family { pub readonly members: List<Member>, read_at_ms: Size, version: Version }
 
-pub fn Family.new() -> Family { Family { members: [], read_at_ms: 0 } }
+pub fn Family.new(version: Version) -> Family { Family { members: [], read_at_ms: 0, version } }
 
 pub fn Family.update(edit self, settings: Settings, reading: Reading) {
   claim @members.size == reading.processes.size
@@ -27,6 +28,15 @@ pub fn Family.update(edit self, settings: Settings, reading: Reading) {
   now_ms = settings.ms_at(reading.step)
   known = Map.of(@members, member => (member.identity, member))
   var members = List<Member>(), next_twins = Map<(Size, Text), Size>()
+  if versions.keeps_twins_apart(@version) {
+    for process in reading.processes[1..] {
+      member = known.get(process.identity()) else continue
+      if member.name != process.name { continue }
+      edit next_twin = next_twins.get_or_insert((process.parent, process.name), 0)
+      next_twin = max(next_twin, twin_after(member.twin))
+    }
+  }
+
   for at, process in reading.processes {
     earlier = known.get(process.identity())
     edit next_twin = next_twins.get_or_insert((process.parent, process.name), 0)
@@ -40,8 +50,7 @@ pub fn Family.update(edit self, settings: Settings, reading: Reading) {
       (next_twin, members[process.parent].phrase.varied(process.name, next_twin))
     }
 
-    after_twin = Size.of(twin + 1) else panic("no shell has 2^56 children")
-    if at > 0 { next_twin = max(next_twin, after_twin) }
+    if at > 0 { next_twin = max(next_twin, twin_after(twin)) }
     load = if earlier is some(member) {
       member.load_after(process, now_ms - @read_at_ms)
     } else {
@@ -58,8 +67,10 @@ pub fn Family.update(edit self, settings: Settings, reading: Reading) {
     })
   }
 
-  self = Family { members, read_at_ms: now_ms }
+  self = Family { members, read_at_ms: now_ms, version: @version }
 }
+
+fn twin_after(twin: Size) -> Size { Size.of(twin + 1) else panic("no shell has 2^56 children") }
 
 // Linux counts processor time in lumps of 10 ms, so the load is averaged over about a beat.
 fn Member.load_after(self, now: Process, elapsed_ms: Int) -> Load {

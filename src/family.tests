@@ -4,14 +4,14 @@ import ./samples { c_major, process, reading }
 fn Family.phrases(self) -> List<Phrase> { @members.map(member => member.phrase) }
 
 test "each phrase is derived from the parent's" {
-  var family = Family.new()
+  var family = Family.new(versions.latest)
   family.update(c_major, reading(0, [process(2, "make"), process(3, "cc", parent: 1)]))
   make = theme.varied("make", 0)
   expect family.phrases() == [theme, make, make.varied("cc", 0)]
 }
 
 test "twins differ, and each keeps its phrase when the other exits" {
-  var family = Family.new()
+  var family = Family.new(versions.latest)
   family.update(c_major, reading(0, [process(2, "yes"), process(3, "yes")]))
   expect family.phrases() == [theme, theme.varied("yes", 0), theme.varied("yes", 1)]
   family.update(c_major, reading(1, [process(3, "yes"), process(4, "yes")]))
@@ -21,14 +21,39 @@ test "twins differ, and each keeps its phrase when the other exits" {
 }
 
 test "a process that becomes another program takes that program's phrase" {
-  var family = Family.new()
+  var family = Family.new(versions.latest)
   family.update(c_major, reading(0, [process(2, "sh")]))
   family.update(c_major, reading(1, [process(2, "yes")]))
   expect family.phrases() == [theme, theme.varied("yes", 0)]
 }
 
+test "an older sibling that takes a younger one's name doesn't take its phrase too" {
+  (version, twin) = each((1, 0), (2, 1))
+  var family = Family.new(version)
+  family.update(c_major, reading(0, [process(2, "sh"), process(3, "yes")]))
+  family.update(c_major, reading(1, [process(2, "yes"), process(3, "yes")]))
+  expect family.phrases() == [theme, theme.varied("yes", twin), theme.varied("yes", 0)]
+}
+
+// Each of three children is absent, or has one of two names.
+test "no two siblings with one name are ever the same twin" (moments: List<[Bool?; 3]>) {
+  var family = Family.new(versions.latest)
+  for step, names in moments {
+    var children = List<Process>()
+    for at, name in names {
+      if name is some(is_yes) {
+        children.push(process(at + 2, if is_yes { "yes" } else { "sh" }))
+      }
+    }
+
+    family.update(c_major, reading(step, children))
+    twins = family.members[1..].map(member => (copy member.name, member.twin))
+    expect Set.of(twins).size == children.size
+  }
+}
+
 test "the load follows recent processor use" {
-  var family = Family.new()
+  var family = Family.new(versions.latest)
   for step in 0..32 {
     half = Process { ..process(2, "half"), cpu_ms: 9000 + step * 125 / 2 }
     threads = Process { ..process(3, "threads"), cpu_ms: step * 500 }
@@ -41,7 +66,7 @@ test "the load follows recent processor use" {
 }
 
 test "a reused pid is a new process" {
-  var family = Family.new()
+  var family = Family.new(versions.latest)
   family.update(c_major, reading(0, [process(2, "yes")]))
   family.update(c_major, reading(1, [Process { ..process(2, "yes"), started: 9, cpu_ms: 100 }]))
   expect family.members[1].load == 0

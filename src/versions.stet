@@ -6,3 +6,6 @@ pub type Version = Int where 1 <= it <= latest, "isn't one that this program can
 
 // In version 1, a note rang on through skipped steps, however many there were.
 pub fn ends_notes_between_readings(version: Version) -> Bool { version >= 2 }
+
+// In version 1, a process that took the name of a younger sibling could take its phrase too.
+pub fn keeps_twins_apart(version: Version) -> Bool { version >= 2 }
