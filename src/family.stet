@@ -25,6 +25,16 @@ pub fn Family.new(version: Version) -> Family { Family { members: [], read_at_ms
 pub fn Family.update(edit self, settings: Settings, reading: Reading) {
   claim @members.size == reading.processes.size
 
+  // A newcomer's phrase is its parent's, with three notes moved.
+  claim every at in 1..@members.size {
+    process = reading.processes[at]
+    (old @members).any(
+      member => member.identity == process.identity() and member.name == process.name
+    )
+      or phrases.notes_moved(@members[process.parent].phrase.melody, @members[at].phrase.melody)
+        == 3
+  }
+
   now_ms = settings.ms_at(reading.step)
   known = Map.of(@members, member => (member.identity, member))
   var members = List<Member>(), next_twins = Map<(Size, Text), Size>()
@@ -38,6 +48,14 @@ pub fn Family.update(edit self, settings: Settings, reading: Reading) {
   }
 
   for at, process in reading.processes {
+    invariant members.size == at
+    invariant every done in 1..at {
+      child = reading.processes[done]
+      @members.any(member => member.identity == child.identity() and member.name == child.name)
+        or phrases.notes_moved(members[child.parent].phrase.melody, members[done].phrase.melody)
+          == 3
+    }
+
     earlier = known.get(process.identity())
     edit next_twin = next_twins.get_or_insert((process.parent, process.name), 0)
 

@@ -22,7 +22,7 @@ const groove: [Position; 5] = [8, 3, 14, 10, 4]
 const ornaments: [Position; 8] = [2, 11, 7, 15, 1, 9, 5, 13]
 const joining_order: List<Position> = skeleton[..] + groove[..] + ornaments[..]
 
-spec fn notes_moved(from: [Degree], to: [Degree]) -> Int {
+pub spec fn notes_moved(from: [Degree], to: [Degree]) -> Int {
   if from.size == 0 or to.size == 0 { return 0 }
   notes_moved(from[1..], to[1..]) + if from[0] == to[0] { 0 } else { 1 }
 }
