@@ -43,10 +43,17 @@ pub fn play(shell_pid: Int, path: Path, settings: Settings) {
       sample = sampler.sample()
     }
   }) catch e {
-    if e is not (stage.Interrupted(_) | io.Error(io.Error { reason: :canceled, .. })) { fail e }
+    if e is not (stage.Interrupted(_) | io.Error(io.Error { reason: :canceled, .. })) {
+      sync(file, path) catch _ {}  // The first failure is the one to report.
+      fail e
+    }
   }
 
-  // A sync for each reading would make the music stutter.
+  sync(file, path)
+}
+
+// This waits for the end, since a sync for each reading would make the music stutter.
+fn sync(file: io.File, path: Path) {
   as_cleanup(() => {
     file.sync()
     io.sync_parent(path)

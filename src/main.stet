@@ -14,6 +14,16 @@ import ./replay
 import ./signals
 import ./stage
 
+// The only file that's ever changed is one that this run created under a name that was free.
+claim never uses files except [
+  files.read,
+  io.create_new,
+  io.File.add,
+  io.File.resize,
+  io.File.sync,
+  io.sync_parent,
+]
+
 // Turns a shell's family of processes into notes for a synthesizer.
 type Command =
   | play(pid: Pid, file: cli.File, Play)  // play the shell PID, and record to a new FILE

@@ -338,11 +338,39 @@ test "a full disk ends a performance's notes, and what was played replays" with 
   })
 }
 
+test "a disk that fills in the middle of a line leaves a recording that replays" with scenarios {
+  room = each(1, 100, 400)
+  with_tool(() => {
+    player = start_playing()
+    main_host().edit_disk(disk => { disk.free_bytes = room })
+    expect player.wait_for_exit(1s) == 1 and player.stderr().contains("full")
+    expect_faithful_replay(player)
+  })
+}
+
 test "a performance stops when the synthesizer goes away" with scenarios {
   with_tool(() => {
     player = start_playing()
     player.close_output()
     expect player.wait_for_exit(2s) == 1 and player.stderr().contains("closed")
+  })
+}
+
+test "a recording survives a power cut, however its performance ended" with scenarios {
+  ending = each("shell", "signal", "synthesizer", "failure")
+  with_tool(() => {
+    player = start_playing()
+    match ending {
+      "shell" => remove_file("/proc/7000/stat")
+      "signal" => player.signal(:int)
+      "synthesizer" => player.close_output()
+      else => write_file("/proc/7001/stat", "nonsense")
+    }
+
+    expect player.wait_for_exit(2s) is not none
+    recorded = read_file("take") else panic("nothing was recorded")
+    scenarios.power_loss()
+    expect read_file("take") == recorded
   })
 }
 
