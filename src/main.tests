@@ -170,6 +170,18 @@ test "a performance ends with its shell, and replays exactly" with scenarios {
   })
 }
 
+// The claims take the order of the keys on trust. The shell's first note is the key's own.
+test "each key that can be asked for is the one that's heard" with scenarios {
+  names = ["c", "c-sharp", "d", "e-flat", "e", "f", "f-sharp", "g", "a-flat", "a", "b-flat", "b"]
+  semitones = each(0..12)
+  with_tool(() => {
+    player = start_playing("--key {names[semitones]}")
+    expect player.stdout().starts_with("0 on 1 {72 + semitones} ")
+    player.signal(:int)
+    expect player.wait_for_exit(1s) == 130
+  })
+}
+
 test "a signal at any moment ends a performance's notes" (delay_ms: u8) with scenarios {
   with_tool(() => {
     player = start_playing()
