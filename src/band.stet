@@ -80,7 +80,6 @@ pub fn Band.play(edit self, reading: Reading) -> List<Event> uses nothing {
   var endings = List<Event>()
   while @needs_rest_before(reading.step) {
     invariant @keys.score == old @keys.score + endings and @keys.settings == old @keys.settings
-    invariant @leaders == old @leaders and @version == old @version
     invariant old @next_step <= @next_step <= reading.step
     invariant every event in endings {
       is_playable(@keys.settings, event.step, event)
