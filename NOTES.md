@@ -26,12 +26,14 @@
 
 ## Other rules
 - A voice plays one note at a time. A note rings until that voice's next, for a beat at most, even
-  if steps are skipped. The exception is a recording of version 1, as above.
+  if steps are skipped. The exception is a recording of version 1, as above. Live, an ending at a
+  skipped step has its own time in the score, but is printed with the next step that's played.
 - A process that takes a voice sounds at once, unless it's waiting for its turn on a pipe. One that
   starts and exits between two readings isn't heard.
 - A process keeps its voice until it stops or exits. A free voice goes to the folded process that's
   fewest generations from the shell, and among those to the oldest.
-- The shell plays even while it's stopped. A zombie counts as gone.
+- The shell plays even while it's stopped. But no stopped process's load, memory or pipes count
+  toward any voice, not even the shell's own. A zombie counts as gone.
 - A process that changes its name, as by `exec`, gets a new phrase. Its children keep theirs.
 - Only a process's own processor time counts, and not that of the children that it has waited for.
   A voice's load is averaged over about a beat, and anything above one core counts as one.
@@ -46,4 +48,5 @@
 - Events are in order of time, and at any one time the endings come first.
 - The last notes end one step after the last reading.
 - A recording holds the name, pid and use of resources of every process in the family, but no
-  arguments. It's synced when the performance ends, so a power cut can lose the last part.
+  arguments. It's synced when the performance ends, even by a failure, so a power cut before then
+  can lose some or all of it.

@@ -29,7 +29,8 @@ damage, and that's then reported.
 
 ## What you hear
 
-It takes a reading at every *step*, which is a sixteenth note.
+It takes a reading for every *step*, which is a sixteenth note. Each is taken during the step
+before, so what you do is heard within two steps.
 
 | When you | You hear |
 |-|-|
@@ -38,7 +39,7 @@ It takes a reading at every *step*, which is a sixteenth note.
 | use the processor | more of the phrase, from 3 notes a bar when idle to 16 at a full core, and louder |
 | use memory | the phrase drop an octave at each of 2 MiB, 16 MiB, 128 MiB and 1 GiB |
 | join programs with a pipe | them take a bar each in turn. Each opens with the last half of its partner's phrase, and closes with its own |
-| stop or end a program | its note end at the next step |
+| stop or end a program | its note end at the next reading |
 | run out of voices | the nearest sounding ancestor take on the newcomer's load, memory and pipes, and get louder |
 
 ## What it prints
@@ -75,22 +76,46 @@ These are proved of the events that are worked out from any readings:
 
 - A voice never starts a note over another, or ends one that isn't sounding. The step that closes a
   performance ends every note, and it's taken whether the performance succeeds or fails.
-- Every note is in the chosen key and scale, and in one of the chosen number of voices.
-- Every event is at its reading's step, or the closing step. A step's time is within a millisecond
-  of the exact one, however long the performance.
+- A note has ended by the first reading in which its process is gone, even if the pid has been
+  reused. So has that of a stopped process, unless it's the shell.
+- No note lasts more than a beat, however far apart the readings are. That leaves out recordings of
+  version 1, which replay as they were performed (see NOTES.md).
+- Every note is in the chosen key and scale, and in one of the chosen number of voices. The tables
+  of keys and scales are only tested.
+- Events are in order of time. A note starts at its reading's step, and ends on a step. A step's
+  time is within a millisecond of the exact one, however long the performance.
+- A note is played by the process that has its voice. Its octave is the one for the memory of just
+  the running processes whose nearest sounding ancestor that is, counting itself.
 
 These are proved of the parts that they name. How the parts are put together is only tested.
 
-- Folding finds each process's nearest sounding ancestor, and no running process is folded while a
-  voice is free.
-- Varying a phrase moves exactly three of its sixteen notes, each by at most two degrees.
+- No process has two voices, and no running process is folded while a voice is free. Each voice adds
+  up the load and pipes of the same processes as its memory. How those become density, loudness and
+  answers is only tested.
+- When a child is first seen, or changes its name, its phrase is its parent's with exactly three of
+  the sixteen notes moved. Varying a phrase moves none by more than two degrees.
 - The rules for density and register never give fewer notes for more load, or a higher octave for
   more memory.
-- A reading is written to the recording before it's played, and its JSON reads back unchanged, as
-  do the settings. The code that turns readings into events can't use the clock, files or the
-  system's random numbers.
+- `play` waits for a reading's own step before it saves it, and saves it before it plays it. That
+  the wait takes the right time is only tested.
+- A reading's JSON reads back unchanged, as do the settings.
 
-Everything else is only tested: that each process plays the notes described above, the answering of
-pipes, reading /proc, the printed lines and their timing, signals, a full disk, that no recording is
-overwritten, and that a replay matches its performance byte for byte. src/main.tests does that on a
-simulated machine, and test/live.py with real processes.
+The compiler checks that the code that turns readings into events can't use the clock, files or the
+system's random numbers. It also checks that the only way to open a file for writing is to create it
+under a free name, so no recording is overwritten.
+
+Everything else is only tested:
+
+| What | Where |
+|-|-|
+| That each process plays the notes described above, twins differ and pipes answer | src/*.tests |
+| Reading /proc | src/procfs.tests, and test/live.py with real processes |
+| That every event is printed, in the right form | src/main.tests and test/live.py |
+| When each line is printed, also after a suspension or a stalled disk | src/main.tests, on a simulated clock |
+| That the notes end at each signal, a second Ctrl-C, a full disk or a damaged recording | src/main.tests, and test/live.py for some real signals |
+| That a finished recording survives a power cut | src/main.tests |
+| That a replay matches its performance byte for byte | src/main.tests and test/live.py |
+| That a kept recording's score never changes | test/kept_scores.py |
+
+A few assumptions are checked at run time, and would end the program with its notes hanging. Each is
+a `panic` in src/, such as that no performance lasts for centuries.
