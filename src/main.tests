@@ -218,6 +218,18 @@ test "a second Ctrl-C doesn't cut off the last notes' endings" with scenarios {
   })
 }
 
+test "Ctrl-C ends the notes while the recording's disk is stalled" with scenarios {
+  with_tool(() => {
+    player = start_playing()
+    set_disk_fault(:stalled("take"))
+    wait(1s)
+    player.signal(:int)
+    wait(2s)
+    expect_every_note_ends(player.stdout())
+    expect player.wait_for_exit(4s) == 130
+  })
+}
+
 // A line of the score, and when the synthesizer got it.
 data Arrival { line: Text, due_ms: Int, heard_ms: Int }
 
