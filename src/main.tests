@@ -230,6 +230,38 @@ test "Ctrl-C ends the notes while the recording's disk is stalled" with scenario
   })
 }
 
+// The child's name is so long that a replay has to keep reading the file.
+fn bulky_take() -> Text { short_take("x".repeat(100_000)) }
+
+// Each kind of file that's used while notes are sounding.
+table Stall   | command: Str     | path: Str {
+  saving      | "play 7000 take" | "take"
+  listing     | "play 7000 take" | "/proc"
+  stranger    | "play 7000 take" | "/proc/9/stat"
+  descriptors | "play 7000 take" | "/proc/7000/fdinfo"
+  replaying   | "replay kept"    | "kept"
+}
+
+test "a signal ends the notes, whichever file has stalled and whenever" (
+  stall_ms: u8,
+  signal_ms: u8,
+) with scenarios {
+  stall = each(Stall.all)
+  with_tool(() => {
+    write_file("/proc/9/stat", stat(9, "stranger", 1))
+    write_file("/proc/7000/fdinfo/0", "pos:\t0\n")
+    if stall is :replaying { write_file("kept", bulky_take()) }
+    player = start_listening(stall.command).player
+    wait(Duration.from_ms(stall_ms))
+    set_disk_fault(:stalled(stall.path))
+    wait(250ms + Duration.from_ms(signal_ms))
+    player.signal(:term)
+    wait(1500ms)
+    expect_every_note_ends(player.stdout())
+    expect player.wait_for_exit(4s) == 143
+  })
+}
+
 // A line of the score, and when the synthesizer got it.
 data Arrival { line: Text, due_ms: Int, heard_ms: Int }
 
