@@ -1,6 +1,8 @@
 // Performs a running shell's family, and records the readings.
+import cores
 import io
 import tasks
+import ./lookout
 import ./music { Settings }
 import ./procfs { Sampler }
 import ./readings { Reading }
@@ -10,6 +12,17 @@ import ./versions
 
 // Plays until the shell exits or a signal arrives.
 pub fn play(shell_pid: Int, path: Path, settings: Settings) {
+  sampler = Sampler.new(shell_pid)
+  file = io.create_new(path, none)
+  add_line(file, recording.encode_settings(settings))
+  if not sampler.sees_pipes() {
+    io.print_error("treeplay: pipes won't answer, since seeing them takes Linux 5.14 or later")
+  }
+
+  lookout.with_thread(() => record(sampler, file, path, settings))
+}
+
+fn record(sampler: Sampler, file: io.File, path: Path, settings: Settings) {
   // Nothing is played that a replay won't have.
   claim before Stage.play(_, played) { save(reading: played) returned _ }
 
@@ -18,29 +31,22 @@ pub fn play(shell_pid: Int, path: Path, settings: Settings) {
     last Stage.wait_for(_, awaited) returned _ and awaited == saved.step
   }
 
-  sampler = Sampler.new(shell_pid)
-  file = io.create_new(path, none)
-  add_line(file, recording.encode_settings(settings))
-  if not sampler.sees_pipes() {
-    io.print_error("treeplay: pipes won't answer, since seeing them takes Linux 5.14 or later")
-  }
-
   // Each sample is taken ahead of its step, so that the time it takes doesn't delay the notes.
-  var sample = sampler.sample()
+  var sample = lookout.sample(sampler)
   stage.perform(settings, versions.latest, :in_time, (edit on_stage) => {
     while sample.take() is some(processes) {
       step = on_stage.upcoming_step()
       on_stage.wait_for(step)
       if not on_stage.has_missed(step) {
         reading = Reading { step, processes }
-        tasks.uncanceled(forever, () => {
-          save(file, reading)
-          on_stage.wait_if_missed(step)  // The disk may have stalled.
-          on_stage.play(reading)
-        })
+        save(file, reading)
+
+        // The disk may have stalled, and what's been saved has to be played, even after a signal.
+        tasks.uncanceled(forever, () => on_stage.wait_if_missed(step))
+        on_stage.play(reading)
       }
 
-      sample = sampler.sample()
+      sample = lookout.sample(sampler)
     }
   }) catch e {
     if e is not (stage.Interrupted(_) | io.Error(io.Error { reason: :canceled, .. })) {
@@ -61,15 +67,33 @@ fn sync(file: io.File, path: Path) {
 }
 
 fn save(file: io.File, reading: Reading) {
-  claim if succeeds { io.File.add returned _ }
+  claim if succeeds { io.File.write_at returned _ }
 
   add_line(file, recording.encode_reading(reading))
 }
 
+// How long a write may hold up the notes' endings, after a signal.
+const write_grace = 1s
+
 fn add_line(file: io.File, line: Str) {
-  size = file.size()
-  file.add("{line}\n") catch e {
-    file.resize(size) catch _ {}  // If part of the line stays, a replay reports it.
-    fail e
+  end = cores.without_blocking(() => file.size()) catch cores.Interrupted(_) {
+    fail stage.Interrupted {}
   }
+
+  write_line(file, end, line) catch cores.Interrupted(_) {
+    // That write may or may not land. The same bytes in the same place settle it.
+    tasks.uncanceled(write_grace, () => write_line(file, end, line)) catch cores.Interrupted(_) {
+      io.print_error("treeplay: the disk has stalled, so the recording may not end as was played")
+      fail stage.Interrupted {}
+    }
+  }
+}
+
+fn write_line(file: io.File, at: Size, line: Str) {
+  cores.without_blocking(() => {
+    file.write_at(at, "{line}\n") catch e {
+      file.resize(at) catch _ {}  // If part of the line stays, a replay reports it.
+      fail e
+    }
+  })
 }

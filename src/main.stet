@@ -18,7 +18,7 @@ import ./stage
 claim never uses files except [
   files.read,
   io.create_new,
-  io.File.add,
+  io.File.write_at,
   io.File.resize,
   io.File.sync,
   io.sync_parent,

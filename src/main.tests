@@ -226,7 +226,24 @@ test "Ctrl-C ends the notes while the recording's disk is stalled" with scenario
     player.signal(:int)
     wait(2s)
     expect_every_note_ends(player.stdout())
+    expect player.stderr().contains("the disk has stalled")
     expect player.wait_for_exit(4s) == 130
+  })
+}
+
+test "a reading that's being saved at Ctrl-C is both kept and played, or neither" (
+  signal_ms: u8,
+  freed_ms: u8,
+) with scenarios {
+  with_tool(() => {
+    player = start_playing()
+    set_disk_fault(:stalled("take"))
+    wait(125ms + Duration.from_ms(signal_ms))
+    player.signal(:int)
+    wait(Duration.from_ms(freed_ms))
+    set_disk_fault(:ok)
+    expect player.wait_for_exit(2s) == 130
+    expect_faithful_replay(player)
   })
 }
 
@@ -258,6 +275,7 @@ test "a signal ends the notes, whichever file has stalled and whenever" (
     player.signal(:term)
     wait(1500ms)
     expect_every_note_ends(player.stdout())
+    set_disk_fault(:ok)  // A simulated machine doesn't end a program 5 s after its signal.
     expect player.wait_for_exit(4s) == 143
   })
 }
