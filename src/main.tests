@@ -388,6 +388,22 @@ test "notes that a stalled disk has held up still come out on a step" with scena
   })
 }
 
+// A step is 50 ms, and the sample that's held up begins at 150.
+test "a sample that takes over a step doesn't put notes off the beat" with scenarios {
+  freed_ms = each(175, 215, 295, 455)
+  with_tool(() => {
+    var listener = start_listening("play 7000 take --tempo 300")
+    listener.listen_until(110)
+    set_disk_fault(:stalled("/proc/7000/stat"))
+    listener.listen_until(freed_ms)
+    set_disk_fault(:ok)
+    listener.listen_until(610)
+    listener.interrupt()
+    expect listener.starts().last()?.due_ms == 600
+    for start in listener.starts() { expect (start.heard_ms - start.due_ms).abs() <= slack_ms }
+  })
+}
+
 test "the last notes end on a step, even if theirs was missed" with scenarios {
   with_tool(() => {
     var listener = start_listening("play 7000 take --tempo 300")
