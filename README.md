@@ -58,8 +58,10 @@ hour for each process, at the default tempo.
 
 ## Limits
 
-- A step that would be over half a step late is skipped, so the beat never slips. Following 500
-  processes took a fifth of a core at the default tempo, and with 3,000 one step in four was skipped.
+- If a reading isn't ready for its step, the music skips to the next eighth note, so the beat never
+  slips. At the default tempo, following 500 processes took a quarter of a core, and with 3,000 every
+  other step was skipped. Other processes on the machine cost time too, as do the family's open files.
+- If Linux wakes treeplay late, a step is still played up to half a step late, and else skipped.
 - Some events can't be skipped: endings, and those whose reading was being saved when the disk
   stalled. If they miss their step they're printed at a later one, and still show the time when they
   were due. A replay that has been held up prints all that it missed at once.

@@ -349,12 +349,22 @@ test "every step's events are printed when they're due, live and in a replay" wi
   })
 }
 
-// At this tempo a step is 50 ms. The player is suspended as it waits for the step at 150 ms.
+// At this tempo a step is 50 ms. At 110 ms the player is sampling for the step at 150, and at 140
+// it's waiting for that step.
 test "a step that would be over half a step late is skipped" with scenarios {
-  (resumed_ms, next_ms) = each((170, 150), (180, 200), (205, 200), (230, 250), (1030, 1050))
+  (suspended_ms, resumed_ms, next_ms) = each(
+    (140, 170, 150),
+    (140, 180, 200),
+    (140, 205, 300),
+    (110, 170, 200),
+    (110, 180, 200),
+    (110, 205, 300),
+    (110, 230, 300),
+    (110, 1030, 1100),
+  )
   with_tool(() => {
     var listener = start_listening("play 7000 take --tempo 300")
-    listener.listen_until(110)
+    listener.listen_until(suspended_ms)
     listener.player.signal(:stop)
     listener.listen_until(resumed_ms)
     listener.player.signal(:cont)

@@ -44,15 +44,26 @@ pub fn Stage.has_missed(self, step: Step) -> Bool {
   @time_until(step) + Duration.from_ms(@band.keys.settings.ms_at(1)) / 2 < 0s
 }
 
-// Returns the first step that can still be played in time.
-pub fn Stage.upcoming_step(self) -> ReadingStep {
-  claim result >= @next_step()
+// Returns the first step that's still to be played and whose time hasn't passed.
+fn Stage.step_ahead(self) -> Step {
+  claim @next_step() <= result < music.last_step - 1
 
-  for step in @next_step()..music.last_step {
-    if not @has_missed(step) { return step }
+  for step in @next_step()..music.last_step - 1 {
+    if @time_until(step) >= 0s { return step }
   }
 
   panic("no performance lasts for centuries")
+}
+
+// Returns the step at which to play a sample that has just been taken.
+pub fn Stage.upcoming_step(self) -> ReadingStep {
+  claim result >= @next_step()
+
+  if @next_step() == 0 and not @has_missed(0) { return 0 }  // The clock has only just started.
+  step = @step_ahead()
+
+  // An idle phrase only has notes on even steps, so slow samples mustn't settle on the odd ones.
+  if step == @next_step() { step } else { step + step % 2 }
 }
 
 pub fn Stage.wait_for(self, step: Step) {
@@ -63,9 +74,7 @@ pub fn Stage.wait_for(self, step: Step) {
 // Events that can't be skipped wait for a later step if they've missed their own, to stay on the
 // beat.
 pub fn Stage.wait_if_missed(self, step: Step) {
-  if not @has_missed(step) { return }
-  nearest = @upcoming_step()
-  @wait_for(if @time_until(nearest) < 0s { nearest + 1 } else { nearest })
+  if @has_missed(step) { @wait_for(@step_ahead()) }
 }
 
 // Ends each note in time, if its beat runs out before the reading at `step`. A live performance
