@@ -428,6 +428,22 @@ test "the last notes end on a step, even if theirs was missed" with scenarios {
   })
 }
 
+test "a replay that was suspended doesn't play all that it missed at once" with scenarios {
+  with_tool(() => {
+    write_file("take", short_take())
+    var listener = start_listening("replay take")
+    listener.listen_until(60)
+    listener.player.signal(:stop)
+    listener.listen_until(1560)
+    listener.player.signal(:cont)
+    listener.listen_until(3600)
+    expect listener.player.stdout() == short_score
+    for at, expected_ms in [0, 1750, 2250, 3000] {
+      expect (listener.starts()[at].heard_ms - expected_ms).abs() <= slack_ms
+    }
+  })
+}
+
 test "a full disk ends a performance's notes, and what was played replays" with scenarios {
   with_tool(() => {
     player = start_playing()
