@@ -5,6 +5,7 @@ import server/scenarios {
 }
 import tasks
 import unix { SignalKind }
+import ./readings { ReadingStep }
 import ./recording { encode_reading, encode_settings }
 import ./samples { c_major, process, reading, stat }
 
@@ -440,6 +441,38 @@ test "a replay that was suspended doesn't play all that it missed at once" with 
     expect listener.player.stdout() == short_score
     for at, expected_ms in [0, 1750, 2250, 3000] {
       expect (listener.starts()[at].heard_ms - expected_ms).abs() <= slack_ms
+    }
+  })
+}
+
+// A step is 50 ms and a beat is 200. Every reading has a new child, and so a note.
+fn quick_take(steps: [ReadingStep]) -> Text {
+  var text = "{encode_settings(Settings { ..c_major, tempo: 300 })}\n"
+  for step in steps {
+    text.add("{encode_reading(reading(step, [process(step + 2, "ls")]))}\n")
+  }
+
+  text
+}
+
+test "wherever a replay is held up, each note keeps its place in the beat" (
+  suspended_ms: u8,
+  pause_ms: u8,
+) with scenarios {
+  with_tool(() => {
+    write_file("take", quick_take([0, 1, 2, 6, 7, 8]))
+    var listener = start_listening("replay take")
+    listener.listen_until(suspended_ms)
+    listener.player.signal(:stop)
+    listener.listen_until(Int(suspended_ms) + 80 + pause_ms)  // At least one step is missed.
+    listener.player.signal(:cont)
+    listener.listen_until(900)
+    expect listener.player.exit_code() == 0
+    expect_faithful_replay(listener.player)
+
+    for start in listener.starts() {
+      late_ms = start.heard_ms - start.due_ms + slack_ms
+      expect 0 <= late_ms and late_ms % 200 <= 2 * slack_ms
     }
   })
 }
