@@ -64,7 +64,9 @@ hour for each process, at the default tempo.
 - If Linux wakes treeplay late, a step is still played up to half a step late, and else skipped.
 - Some events can't be skipped: endings, and those whose reading was being saved when the disk
   stalled. If they miss their step they're printed at a later one, and still show the time when they
-  were due. A replay that has been held up prints all that it missed at once.
+  were due.
+- A replay skips nothing. If it's held up, it carries on from where it was, a whole number of beats
+  later. Its lines still show the times at which they were performed.
 - treeplay ends its notes when the shell exits, when something fails, and at a signal that ends a
   program, however often that's sent. It can't after SIGKILL, SIGSTKFLT or a signal for a crash
   (SIGABRT, SIGBUS, SIGFPE, SIGILL, SIGSEGV, SIGSYS or SIGTRAP). Nor can it if the synthesizer has

@@ -24,7 +24,7 @@ pub fn replay(path: Path, pace: Pace) {
       }
 
       on_stage.rest_until(reading.step)
-      on_stage.wait_for(reading.step)
+      on_stage.wait_or_postpone(reading.step)
       on_stage.play(reading)
     }
   })

@@ -77,6 +77,15 @@ pub fn Stage.wait_if_missed(self, step: Step) {
   if @has_missed(step) { @wait_for(@step_ahead()) }
 }
 
+// A replay can't skip a step. If it misses one, all that's left is put off by whole beats.
+pub fn Stage.wait_or_postpone(edit self, step: Step) {
+  @wait_for(step)
+  while @pace is :in_time and @has_missed(step) {
+    while @time_until(step) < 0s { @began += 1m / @band.keys.settings.tempo }
+    @wait_for(step)
+  }
+}
+
 // Ends each note in time, if its beat runs out before the reading at `step`. A live performance
 // can't do this, since it has already missed the steps that it has no reading for.
 pub fn Stage.rest_until(edit self, step: Step) {
@@ -84,7 +93,7 @@ pub fn Stage.rest_until(edit self, step: Step) {
   claim step >= @next_step()
 
   while @band.needs_rest_before(step) {
-    @wait_for(@next_step())
+    @wait_or_postpone(@next_step())
     events = @band.rest()
     tasks.uncanceled(forever, () => @print(events))
   }
