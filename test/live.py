@@ -6,6 +6,7 @@ import json
 import os
 import signal
 import subprocess
+import sys
 import time
 
 PROGRAM = os.environ["PROGRAM"]
@@ -112,6 +113,33 @@ def memory_and_stops_are_heard():
         show.check_ending(-signal.SIGTERM)
 
 
+def a_program_that_outlives_its_main_thread_is_still_heard_in_full():
+    with open("worker.py", "w") as script:
+        script.write("import ctypes, threading, time\n"
+                     "ballast = b'x' * (200 << 20)\n"
+                     "threading.Thread(target=time.sleep, args=[100]).start()\n"
+                     "ctypes.CDLL(None).pthread_exit(None)\n")
+    with performing("threads") as show:
+        show.type(f"'{sys.executable}' worker.py | sleep 100 &")
+        show.wait_for("the pipeline", lambda: len(show.latest()) == 3)
+        pid = show.latest()[1]["pid"]
+
+        def has_main_thread():
+            with open(f"/proc/{pid}/stat") as stat:
+                return ") Z " not in stat.read()
+
+        show.wait_for("its main thread to end", lambda: not has_main_thread())
+        count = len(show.readings())
+        show.wait_for("a fresh reading", lambda: len(show.readings()) > count + 1)
+        _, worker, reader = show.latest()
+        assert worker["memory_kib"] > 200 << 10, worker
+        assert set(worker["writes"]) & set(reader["reads"]), worker
+        os.kill(pid, signal.SIGSTOP)
+        show.wait_for("the stop", lambda: show.latest()[1]["is_stopped"])
+        show.player.send_signal(signal.SIGTERM)
+        show.check_ending(-signal.SIGTERM)
+
+
 def a_second_ctrl_c_waits_for_the_endings():
     for first in (signal.SIGINT, signal.SIGTERM):
         with performing(f"twice-{first.name}", tempo=20) as show:
@@ -181,6 +209,7 @@ signal.signal(signal.SIGINT, signal.SIG_DFL)
 
 a_pipeline_takes_turns_and_ends_with_the_shell()
 memory_and_stops_are_heard()
+a_program_that_outlives_its_main_thread_is_still_heard_in_full()
 a_second_ctrl_c_waits_for_the_endings()
 other_fatal_signals_end_the_notes()
 signals_that_were_ignored_at_the_start_stay_ignored()
