@@ -87,3 +87,45 @@ test "pipes are told from files, and their ends from each other" {
   open_descriptor(63, "02004000", 20, 503)
   expect sampler.sample()?.map(process => (process.reads, process.writes)) == [([500, 503], [501])]
 }
+
+// What all of a process's threads have in common.
+data Program { pages: u32, is_stopped: Bool, pipes: List<(u16, Bool)> }
+
+// Writes what Linux shows for one of three threads. One that has ended has no memory or files.
+fn show_thread(folder: Path, id: Int, name: Str, parent: Int, running: Program?) {
+  state = if running is some(program) {
+    if program.is_stopped { "T" } else { "S" }
+  } else {
+    "Z"
+  }
+
+  line = stat(id, name, parent, state).replace(" 20 0 1 ", " 20 0 3 ")
+  io.remove_tree("{folder}/fdinfo")
+  io.make_folders("{folder}/fdinfo")
+  io.save("{folder}/stat", line.replace(" 200 ", " {running?.pages else 0} "))
+  for number, (inode, to_write) in running?.pipes else [] {
+    flags = if to_write { "01" } else { "00" }
+    io.save("{folder}/fdinfo/{number}", "flags:\t{flags}\nmnt_id:\t20\nino:\t{inode}\n")
+  }
+}
+
+test "a process is sampled the same, whichever of its threads are left" (program: Program) {
+  (pid, parent) = each((10, 1), (30, 10))
+  spawn(10, "sh", 1)
+  show_thread("/proc/{pid}", pid, "db", parent, program)
+  whole = sampler.sample()
+
+  survivor = each(7, 42)
+  show_thread("/proc/{pid}", pid, "db", parent, none)
+  for id in [pid, 7, 42] {
+    show_thread(
+      "/proc/{pid}/task/{id}",
+      id,
+      "worker",
+      parent,
+      if id == survivor { program } else { none },
+    )
+  }
+
+  expect whole?.last()?.pid == pid and sampler.sample() == whole
+}
