@@ -34,11 +34,27 @@ pub fn Sampler.sample(self) -> Tree? {
   shell = found.swap_remove(at)
   found.retain(each => each.process.pid != @own_pid)
   found.sort_by(each => (each.process.started, each.process.pid))
-  @family_of(shell.process, found)
+  @family_of(shell, found)
 }
 
-fn Sampler.with_pipes(self, take process: Process) -> Process {
-  pipes = descriptors(process.pid).filter(each => each.mount == @pipe_mount)
+// Once a process's main thread has ended, only its other threads show its memory, state and files.
+fn Sampler.in_full(self, found: Found) -> Process {
+  folder: Path = "/proc/{found.process.pid}"
+  if found.has_thread_ended {
+    for id in unless_hidden(folder, () => io.list_names("{folder}/task")) else [] {
+      task: Path = "{folder}/task/{id}"
+      thread = read_stat(task, @page_kib) else continue
+      if thread.has_thread_ended { continue }
+      (memory_kib, is_stopped) = (thread.process.memory_kib, thread.process.is_stopped)
+      return @with_pipes(task, Process { ..found.process, memory_kib, is_stopped })
+    }
+  }
+
+  @with_pipes(folder, found.process)
+}
+
+fn Sampler.with_pipes(self, folder: Path, take process: Process) -> Process {
+  pipes = descriptors(folder).filter(each => each.mount == @pipe_mount)
   Process { ..process, reads: inodes(pipes, :read), writes: inodes(pipes, :write) }
 }
 
@@ -48,15 +64,15 @@ fn inodes(open: [Descriptor], access: Access) -> List<Size> {
   numbers
 }
 
-// A process before its place in the family is known.
-data Found { parent_pid: Size, process: Process }
+// A process as one of its threads shows it, before its place in the family is known.
+data Found { parent_pid: Size, process: Process, has_thread_ended: Bool = false }
 
-fn Sampler.family_of(self, shell: Process, others: [Found]) -> Tree {
+fn Sampler.family_of(self, shell: Found, others: [Found]) -> Tree {
   var children = others.group_by(each => each.parent_pid)
-  var family: List<Process> = [@with_pipes(shell)], parent: Size = 0
+  var family: List<Process> = [@in_full(shell)], parent: Size = 0
   while parent < family.size {
     for child in children.swap_remove(family[parent].pid) else [] {
-      family.push(Process { ..@with_pipes(child.process), parent })
+      family.push(Process { ..@in_full(child), parent })
     }
 
     parent += 1
@@ -69,18 +85,21 @@ fn living_processes(page_kib: u32) -> List<Found> {
   var found = List<Found>()
   for name in io.list_names("/proc") {
     pid = name.parse_digits(10) else continue
-    stat = unless_hidden(pid, () => io.read("/proc/{pid}/stat")) else continue
-    if parse_stat(stat, page_kib) is some(living) { found.push(living) }
+    if read_stat("/proc/{pid}", page_kib) is some(living) { found.push(living) }
   }
 
   found
 }
 
+fn read_stat(folder: Path, page_kib: u32) -> Found? {
+  parse_stat(try unless_hidden(folder, () => io.read("{folder}/stat")), page_kib)
+}
+
 // Returns none if what's being read has vanished, or belongs to a user who keeps it private.
-fn unless_hidden<T: Owned>(pid: Int, look: fn() -> T fails io.Error) -> T? {
+fn unless_hidden<T: Owned>(folder: Path, look: fn() -> T fails io.Error) -> T? {
   look() catch e {
     // Linux fails with ESRCH, which arrives as :other, if the process exits during the read.
-    if e.reason is :missing | :denied or (e.reason is :other and not io.exists("/proc/{pid}")) {
+    if e.reason is :missing | :denied or (e.reason is :other and not io.exists(folder)) {
       return none
     }
 
@@ -112,6 +131,7 @@ fn parse_stat(stat: [u8], page_kib: u32) -> Found? {
       memory_kib: size(field(fields, 24).checked_mul(page_kib)),
       is_stopped: state == "T",
     },
+    has_thread_ended: state == "Z",
   }
 }
 
@@ -129,10 +149,10 @@ data Descriptor { mount: Int, inode: Size, access: Access }
 
 // The links in /proc/PID/fd lead out of /proc, where this program may not look. So it reads fdinfo,
 // and knows a pipe by the file system that it's on.
-fn descriptors(pid: Int) -> List<Descriptor> {
+fn descriptors(folder: Path) -> List<Descriptor> {
   var open = List<Descriptor>()
-  for name in unless_hidden(pid, () => io.list_names("/proc/{pid}/fdinfo")) else [] {
-    info = unless_hidden(pid, () => io.read("/proc/{pid}/fdinfo/{name}")) else continue
+  for name in unless_hidden(folder, () => io.list_names("{folder}/fdinfo")) else [] {
+    info = unless_hidden(folder, () => io.read("{folder}/fdinfo/{name}")) else continue
     if parse_fdinfo(info) is some(descriptor) { open.push(descriptor) }
   }
 
@@ -163,7 +183,8 @@ fn fdinfo_number(info: [u8], label: Str, radix: u8) -> Int? {
 
 // No table of mounts lists the file system for pipes, so this makes a pipe and sees where it is.
 fn find_pipe_mount(own_pid: Int) -> Int? {
-  before = descriptors(own_pid)
+  folder: Path = "/proc/{own_pid}"
+  before = descriptors(folder)
   :ok(_reader, _writer) = Exec.pipe() else fail error.other("can't make a pipe")
-  descriptors(own_pid).first_where(each => each.access is :write and not before.has(each))?.mount
+  descriptors(folder).first_where(each => each.access is :write and not before.has(each))?.mount
 }
