@@ -61,7 +61,9 @@ pub fn Band.play(edit self, reading: Reading) -> List<Event> uses nothing {
   claim every voice: Int {
     if ringing(@keys.score, voice)?.starts is some(note) {
       any at, process in reading.processes {
-        process.identity() == note.player and (at == 0 or not process.is_stopped)
+        process.pid == note.player.pid
+          and process.started == note.player.started
+          and (at == 0 or not process.is_stopped)
       }
     }
   }
@@ -70,7 +72,8 @@ pub fn Band.play(edit self, reading: Reading) -> List<Event> uses nothing {
   spec seats = seating.choose_leaders(reading.processes, old @leaders)
   claim every event in result {
     if event.starts is some(note) {
-      seats[event.voice] is some(leader)
+      event.pitch == @keys.settings.pitch(note.octave, note.degree)
+        and seats[event.voice] is some(leader)
         and Seated { processes: reading.processes, members: @family.members, leaders: seats }.gives(
           leader, note,
         )
@@ -108,6 +111,7 @@ pub fn Band.needs_rest_before(self, step: Step) -> Bool {
 // Passes a step that has no reading, and returns the endings of the notes whose beat is up.
 pub fn Band.rest(edit self) -> List<Event> uses nothing {
   require @next_step < music.last_step
+  claim @next_step == old @next_step + 1
   claim @keys.score == old @keys.score + result and @keys.settings == old @keys.settings
   claim every event in result {
     is_playable(@keys.settings, old @next_step, event) and event.starts is none

@@ -22,6 +22,15 @@ pub type Family { pub readonly members: List<Member>, read_at_ms: Size, version:
 
 pub fn Family.new(version: Version) -> Family { Family { members: [], read_at_ms: 0, version } }
 
+// Whether `phrase` is the one that the process had before, unless it's new or has been renamed.
+spec fn is_repeated(earlier: [Member], process: Process, phrase: Phrase) -> Bool {
+  earlier.all(member => member.identity != process.identity())
+    or earlier.any(
+      member => member.identity == process.identity()
+        and (member.name != process.name or member.phrase == phrase)
+    )
+}
+
 pub fn Family.update(edit self, settings: Settings, reading: Reading) {
   claim @members.size == reading.processes.size
 
@@ -33,6 +42,11 @@ pub fn Family.update(edit self, settings: Settings, reading: Reading) {
     )
       or phrases.notes_moved(@members[process.parent].phrase.melody, @members[at].phrase.melody)
         == 3
+  }
+
+  // A process that was there before, with the same name, repeats the phrase that it had.
+  claim every at, process in reading.processes {
+    is_repeated(old @members, process, @members[at].phrase)
   }
 
   now_ms = settings.ms_at(reading.step)
@@ -49,6 +63,10 @@ pub fn Family.update(edit self, settings: Settings, reading: Reading) {
 
   for at, process in reading.processes {
     invariant members.size == at
+    invariant every done in 0..at {
+      is_repeated(@members, reading.processes[done], members[done].phrase)
+    }
+
     invariant every done in 1..at {
       child = reading.processes[done]
       @members.any(member => member.identity == child.identity() and member.name == child.name)

@@ -40,6 +40,15 @@ pub fn Settings.pitch(self, octave: Octave, degree: Degree) -> Pitch {
   12 * (octave + 1 + degree / semitones.size) + Int(@key) + semitones[degree % semitones.size]
 }
 
+pub proof fn an_octave_is_twelve_semitones(
+  settings: Settings,
+  a: Octave,
+  b: Octave,
+  degree: Degree,
+) {
+  claim settings.pitch(a, degree) - settings.pitch(b, degree) == 12 * (a - b)
+}
+
 // Time is counted in steps, which are sixteenth notes.
 pub const steps_per_beat = 4
 pub const steps_per_bar = 16

@@ -91,6 +91,7 @@ pub fn Stage.wait_or_postpone(edit self, step: Step) {
 pub fn Stage.rest_until(edit self, step: Step) {
   require step >= @next_step()
   claim step >= @next_step()
+  claim after Band.rest returned endings { Stage.print(events: endings) called }
 
   while @band.needs_rest_before(step) {
     @wait_or_postpone(@next_step())
@@ -102,6 +103,7 @@ pub fn Stage.rest_until(edit self, step: Step) {
 // A signal mustn't stop this print, or the endings that the band has handed over would be lost.
 pub fn Stage.play(edit self, reading: Reading) {
   require reading.step >= @next_step()
+  claim after Band.play returned played { Stage.print(events: played) called }
 
   events = @band.play(reading)
   tasks.uncanceled(forever, () => @print(events))
@@ -109,6 +111,9 @@ pub fn Stage.play(edit self, reading: Reading) {
 
 fn Stage.close(edit self) {
   claim Band.finish called
+  claim if succeeds {
+    after Band.finish returned endings { Stage.print(events: endings) returned _ }
+  }
 
   events = @band.finish()
   tasks.uncanceled(forever, () => {
