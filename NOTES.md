@@ -12,6 +12,21 @@
   event, with MIDI's numbers for pitch and velocity.
 - **Is an orphan still in the family?** Here it isn't. When its parent exits, Linux moves it out
   from under the shell, and it falls silent. So `(program &)` isn't heard.
+- **Should children follow a parent that takes a new phrase?** Here a child inherits once, when it's
+  first seen or renamed. So after `sleep 100 & exec cat`, sleep can be a variation of the phrase that
+  its parent used to have, with up to nine notes unlike cat's. The alternative is to vary the whole
+  branch again, which changes phrases that are already playing.
+- **Should brief programs count as processor use?** Here only a process's own time between two
+  readings counts. So a loop of tiny commands can fill a core and sound nearly idle. The alternative
+  is to give their time to the parent that waited for them.
+- **Should a named pipe join processes?** Here only unnamed ones do. Telling a named pipe from a file
+  means following links out of /proc, so treeplay would have to be allowed to read anything.
+- **Is a process stopped while a debugger holds it?** Here it plays on, as if idle. The alternative
+  would also make a program under strace cut in and out.
+- **Should Ctrl-Z on treeplay end its notes first?** Here they ring until it's continued. Ending them
+  would take a pause in the recording, so that a replay matched.
+- **How late may a note be?** If Linux wakes treeplay late, a step is played up to half a step late,
+  which is 375 ms at the slowest tempo. A tighter limit would drop more notes on a busy machine.
 
 ## Rules that must always hold
 1. No note is left hanging. Every note that starts also ends, even if its process vanishes or the
@@ -21,7 +36,7 @@
 4. We never hear more voices than we asked for, and a process with no voice is heard through its
    nearest sounding ancestor.
 5. A replay gives exactly the score that we performed, every time.
-6. A child's phrase is recognizably its parent's, and never just the same.
+6. The phrase that a child is given is recognizably its parent's, and never just the same.
 7. An earlier recording is never overwritten.
 
 ## Other rules
@@ -33,12 +48,12 @@
 - A process keeps its voice until it stops or exits. A free voice goes to the folded process that's
   fewest generations from the shell, and among those to the oldest.
 - The shell plays even while it's stopped. But no stopped process's load, memory or pipes count
-  toward any voice, not even the shell's own. A zombie counts as gone.
-- A process that changes its name, as by `exec`, gets a new phrase. Its children keep theirs.
-- Only a process's own processor time counts, and not that of the children that it has waited for.
-  A voice's load is averaged over about a beat, and anything above one core counts as one.
-- Only unnamed pipes join processes. A named pipe or a socket doesn't, and nor does a pipe to a
-  process outside the family, or one whose descriptors we aren't allowed to see.
+  toward any voice, not even the shell's own. A zombie counts as gone, but a process that has
+  outlived its main thread plays like any other.
+- A process that changes its name, as by `exec`, gets a new phrase, unless it's the shell.
+- A voice's load is averaged over about four readings, and anything above one core counts as one.
+- A socket doesn't join processes. Nor does a pipe to a process outside the family, or to one whose
+  descriptors we aren't allowed to see.
 - A process that holds both ends of a pipe isn't joined by that pipe.
 - A voice that's joined to several answers just one of them. In a ring of an odd number of voices,
   two neighbors have to share their bars.

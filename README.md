@@ -68,9 +68,9 @@ hour for each process, at the default tempo.
 - A replay skips nothing. If it's held up, it carries on from where it was, a whole number of beats
   later. Its lines still show the times at which they were performed.
 - treeplay ends its notes when the shell exits, when something fails, and at a signal that ends a
-  program, however often that's sent. It can't after SIGKILL, SIGSTKFLT or a signal for a crash
-  (SIGABRT, SIGBUS, SIGFPE, SIGILL, SIGSEGV, SIGSYS or SIGTRAP). Nor can it if the synthesizer has
-  stopped reading, and then it exits 5 seconds after the signal.
+  program, however often that's sent. It can't after SIGKILL, SIGSTKFLT, signals 32 and 33, or a
+  signal for a crash (SIGABRT, SIGBUS, SIGFPE, SIGILL, SIGSEGV, SIGSYS or SIGTRAP). Nor can it if the
+  synthesizer has stopped reading. Whatever it's stuck on, it exits 5 seconds after the signal.
 - If you suspend treeplay itself, its notes ring until it's continued. They also ring while the disk
   or /proc is stalled, but a signal still ends them. If a write is still stuck a second after the
   signal, treeplay says so, and the recording may end with one reading that wasn't played.
@@ -99,11 +99,14 @@ These are proved of the parts that they name. How the parts are put together is 
   up the load and pipes of the same processes as its memory. How those become density, loudness and
   answers is only tested.
 - When a child is first seen, or changes its name, its phrase is its parent's with exactly three of
-  the sixteen notes moved. Varying a phrase moves none by more than two degrees.
+  the sixteen notes moved. Varying a phrase moves none by more than two degrees. A process keeps its
+  phrase from one reading to the next, as long as it keeps its name.
 - The rules for density and register never give fewer notes for more load, or a higher octave for
   more memory.
 - `play` waits for a reading's own step before it saves it, and saves it before it plays it. That
   the wait takes the right time is only tested.
+- All the events of a step are handed over to be printed, as are the endings of a close that succeeds.
+  The printing itself is only tested.
 - A reading's JSON reads back unchanged, as do the settings.
 
 The compiler checks that the code that turns readings into events can't use the clock, files or the
@@ -118,7 +121,8 @@ Everything else is only tested:
 | Reading /proc | src/procfs.tests, and test/live.py with real processes |
 | That every event is printed, in the right form | src/main.tests and test/live.py |
 | When each line is printed, also after a suspension or a stalled disk | src/main.tests, on a simulated clock |
-| That the notes end at each signal, a second Ctrl-C, a full disk or a damaged recording | src/main.tests, and test/live.py for some real signals |
+| That slow readings leave idle voices heard, and on the beat | src/stage.tests |
+| That the notes end at each signal, even in a stall, and at a full disk or a damaged recording | src/main.tests, and test/live.py for some real signals |
 | That a finished recording survives a power cut | src/main.tests |
 | That a replay matches its performance byte for byte | src/main.tests and test/live.py |
 | That a kept recording's score never changes | test/kept_scores.py |
