@@ -71,9 +71,10 @@ hour for each process, at the default tempo.
   program, however often that's sent. It can't after SIGKILL, SIGSTKFLT, signals 32 and 33, or a
   signal for a crash (SIGABRT, SIGBUS, SIGFPE, SIGILL, SIGSEGV, SIGSYS or SIGTRAP). Nor can it if the
   synthesizer has stopped reading. Whatever it's stuck on, it exits 5 seconds after the signal.
-- If you suspend treeplay itself, its notes ring until it's continued. They also ring while the disk
-  or /proc is stalled, but a signal still ends them. If a write is still stuck a second after the
-  signal, treeplay says so, and the recording may end with one reading that wasn't played.
+- If you suspend treeplay itself, its notes ring until it's continued. A step that it was in the
+  middle of printing comes out then, even off the beat.
+- Notes also ring while the disk or /proc is stalled, but a signal still ends them. If a write is
+  stuck a second after that, treeplay says so, and the recording may have one unplayed reading.
 - Pipes are seen on Linux 5.14 or later.
 
 ## What's proved, and what's tested

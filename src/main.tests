@@ -3,6 +3,7 @@ import server/scenarios {
   CommandResult, HostProcess, main_host, read_file, remove_file, run_command, set_disk_fault,
   start_command, wait, write_file,
 }
+import sim
 import tasks
 import unix { SignalKind }
 import ./readings { ReadingStep }
@@ -264,6 +265,7 @@ test "a signal ends the notes, whichever file has stalled and whenever" (
   stall_ms: u8,
   signal_ms: u8,
 ) with scenarios {
+  set_time_limit(120s)
   stall = each(Stall.all)
   with_tool(() => {
     write_file("/proc/9/stat", stat(9, "stranger", 1))
@@ -459,6 +461,7 @@ test "wherever a replay is held up, each note keeps its place in the beat" (
   suspended_ms: u8,
   pause_ms: u8,
 ) with scenarios {
+  sim.set_max_delay(0ms)  // No program could keep time if it were stopped inside a print.
   with_tool(() => {
     write_file("take", quick_take([0, 1, 2, 6, 7, 8]))
     var listener = start_listening("replay take")
