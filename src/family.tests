@@ -27,6 +27,14 @@ test "a process that becomes another program takes that program's phrase" {
   expect family.phrases() == [theme, theme.varied("yes", 0)]
 }
 
+test "a child follows its parent, when that becomes another program" {
+  var family = Family.new(versions.latest)
+  family.update(c_major, reading(0, [process(2, "bash"), process(3, "sleep", parent: 1)]))
+  family.update(c_major, reading(1, [process(2, "cat"), process(3, "sleep", parent: 1)]))
+  cat = theme.varied("cat", 0)
+  expect family.phrases() == [theme, cat, cat.varied("sleep", 0)]
+}
+
 test "an older sibling that takes a younger one's name doesn't take its phrase too" {
   (version, twin) = each((1, 0), (2, 1))
   var family = Family.new(version)
