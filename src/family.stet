@@ -34,6 +34,14 @@ spec fn is_repeated(earlier: [Member], process: Process, phrase: Phrase) -> Bool
 pub fn Family.update(edit self, settings: Settings, reading: Reading) {
   claim @members.size == reading.processes.size
 
+  // Every child's phrase is the one that its parent has now, with three notes moved.
+  claim if @version == versions.latest {
+    every at in 1..@members.size {
+      parent = @members[reading.processes[at].parent]
+      phrases.notes_moved(parent.phrase.melody, @members[at].phrase.melody) == 3
+    }
+  }
+
   // A newcomer's phrase is its parent's, with three notes moved.
   claim every at in 1..@members.size {
     process = reading.processes[at]

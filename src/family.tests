@@ -60,6 +60,58 @@ test "no two siblings with one name are ever the same twin" (moments: List<[Bool
   }
 }
 
+// Few pids and names, so that they meet again from one reading to the next.
+type Few = Size where it < 4
+data Sighting { pid: Few, parent: Few, is_yes: Bool }
+
+fn descendants_of(sightings: [Sighting]) -> List<Process> {
+  var descendants = List<Process>()
+  for seen in sightings {
+    if descendants.any(other => other.pid == seen.pid + 2) { continue }
+    name = if seen.is_yes { "yes" } else { "sh" }
+    descendants.push(process(seen.pid + 2, name, parent: seen.parent % (descendants.size + 1)))
+  }
+
+  descendants
+}
+
+test "whoever is renamed or adopted, each child varies its parent's phrase in its own way" (
+  moments: List<[Sighting; 5]>,
+) {
+  var family = Family.new(versions.latest)
+  for step, sightings in moments {
+    descendants = descendants_of(sightings)
+    family.update(c_major, reading(step, descendants))
+    var variations = Set<(Size, Text, Size)>()
+    for at, child in descendants {
+      member = family.members[at + 1]
+      expect member.phrase == family.members[child.parent].phrase.varied(child.name, member.twin)
+      expect variations.add((child.parent, child.name, member.twin))
+    }
+  }
+}
+
+test "a renamed process's branch sounds as if it had always had that name" (
+  sightings: [Sighting; 5],
+  choice: Few,
+) {
+  before = descendants_of(sightings)
+  var after = copy before
+  after[choice % after.size].name = "cat"
+  var renamed = Family.new(versions.latest), always = Family.new(versions.latest)
+  renamed.update(c_major, reading(0, before))
+  renamed.update(c_major, reading(1, after))
+  always.update(c_major, reading(1, after))
+
+  var branch = Set<Int>()
+  for at, child in after {
+    if child.name == "cat" or branch.has(child.parent) {
+      branch.add(at + 1)
+      expect renamed.phrases()[at + 1] == always.phrases()[at + 1]
+    }
+  }
+}
+
 test "the load follows recent processor use" {
   var family = Family.new(versions.latest)
   for step in 0..32 {
