@@ -4,18 +4,14 @@
 - **Should an old recording keep a fault that was performed?** In recordings of version 1, a note
   rings through skipped steps, and so can last longer than a beat, and two siblings with one name
   can share a phrase. The spec says that the same saved readings always give the same score, so
-  those still replay as they were performed. New recordings are version 2. Change an old one's first
-  line to `"version":2` to hear it by today's rules.
+  those still replay as they were performed. New recordings are version 3. Change an old one's first
+  line to `"version":3` to hear it by today's rules.
 - **Does the shell itself play?** The spec only names its descendants. Here it does, always, so that
   its children have a phrase to inherit and every excess voice has a sounding ancestor.
 - **What does the synthesizer read?** The spec names no format. Here it's a line of text for each
   event, with MIDI's numbers for pitch and velocity.
 - **Is an orphan still in the family?** Here it isn't. When its parent exits, Linux moves it out
   from under the shell, and it falls silent. So `(program &)` isn't heard.
-- **Should children follow a parent that takes a new phrase?** Here a child inherits once, when it's
-  first seen or renamed. So after `sleep 100 & exec cat`, sleep can be a variation of the phrase that
-  its parent used to have, with up to nine notes unlike cat's. The alternative is to vary the whole
-  branch again, which changes phrases that are already playing.
 - **Should brief programs count as processor use?** Here only a process's own time between two
   readings counts. So a loop of tiny commands can fill a core and sound nearly idle. The alternative
   is to give their time to the parent that waited for them.
@@ -36,7 +32,7 @@
 4. We never hear more voices than we asked for, and a process with no voice is heard through its
    nearest sounding ancestor.
 5. A replay gives exactly the score that we performed, every time.
-6. The phrase that a child is given is recognizably its parent's, and never just the same.
+6. A child's phrase is always recognizably its parent's, and never just the same.
 7. An earlier recording is never overwritten.
 
 ## Other rules
@@ -50,7 +46,11 @@
 - The shell plays even while it's stopped. But no stopped process's load, memory or pipes count
   toward any voice, not even the shell's own. A zombie counts as gone, but a process that has
   outlived its main thread plays like any other.
-- A process that changes its name, as by `exec`, gets a new phrase, unless it's the shell.
+- A process that changes its name, as by `exec`, gets a new phrase, unless it's the shell. At that
+  reading its descendants take the phrases that they'd have if it had always had that name. They keep
+  their voices and loads, and don't sound early.
+- A process that's adopted within the family varies its new parent's phrase, as a newcomer there
+  would. So its new siblings keep theirs.
 - A voice's load is averaged over about four readings, and anything above one core counts as one.
 - A socket doesn't join processes. Nor does a pipe to a process outside the family, or to one whose
   descriptors we aren't allowed to see.

@@ -36,6 +36,7 @@ before, so what you do is heard within two steps.
 |-|-|
 | do nothing | the shell's theme, a bar long |
 | start a program | its parent's phrase, entering at another point of the bar, with three notes moved. The same name under the same parent gives the same phrase, but two that run at once are varied separately |
+| `exec` another program | that program's phrase, and its descendants' variations of it. The shell keeps its theme |
 | use the processor | more of the phrase, from 3 notes a bar when idle to 16 at a full core, and louder |
 | use memory | the phrase drop an octave at each of 2 MiB, 16 MiB, 128 MiB and 1 GiB |
 | join programs with a pipe | them take a bar each in turn. Each opens with the last half of its partner's phrase, and closes with its own |

@@ -1,7 +1,7 @@
-// Follows each process from one reading to the next, to keep its phrase and measure its load.
+// Follows each process from one reading to the next, to give it a phrase and measure its load.
 import ./music { Settings }
 import ./phrases { Phrase }
-import ./readings { Identity, Process, Reading }
+import ./readings { Identity, Process, Reading, Tree, parent_of }
 import ./versions { Version }
 
 // Recent processor use, in thousandths of a core. More than a core counts as one.
@@ -10,6 +10,7 @@ pub type Load = Int where 0 <= it <= full_load
 
 pub type Member {
   identity: Identity,
+  parent: Identity?,
   name: Text,
   twin: Size,
   cpu_ms: Size,
@@ -22,77 +23,110 @@ pub type Family { pub readonly members: List<Member>, read_at_ms: Size, version:
 
 pub fn Family.new(version: Version) -> Family { Family { members: [], read_at_ms: 0, version } }
 
-// Whether `phrase` is the one that the process had before, unless it's new or has been renamed.
-spec fn is_repeated(earlier: [Member], process: Process, phrase: Phrase) -> Bool {
-  earlier.all(member => member.identity != process.identity())
-    or earlier.any(
-      member => member.identity == process.identity()
-        and (member.name != process.name or member.phrase == phrase)
+// Whether a process is still the same twin, or has to be told apart from other siblings now. A new
+// name usually means that it has become another program, by exec.
+fn Member.keeps_place(self, name: Str, parent: Identity?, version: Version) -> Bool {
+  @name == name and (@parent == parent or not versions.follows_parents(version))
+}
+
+// Whether `now` is the twin that it was before, unless it's new or has been renamed or adopted.
+// Until version 3 it has the same phrase too.
+spec fn Family.repeats(self, now: Member) -> Bool {
+  @members.all(member => member.identity != now.identity)
+    or @members.any(
+      member => member.identity == now.identity
+        and (member.name != now.name
+          or (@version >= 3 and member.parent != now.parent)
+          or (member.twin == now.twin and (@version >= 3 or member.phrase == now.phrase)))
     )
 }
 
-pub fn Family.update(edit self, settings: Settings, reading: Reading) {
-  claim @members.size == reading.processes.size
+spec fn Member.is_of(self, processes: Tree, at: Int) -> Bool {
+  0 <= at < processes.size
+    and @identity == processes[at].identity()
+    and @name == processes[at].name
+    and @parent == if at == 0 { none } else { processes[processes[at].parent].identity() }
+}
 
-  // Every child's phrase is the one that its parent has now, with three notes moved.
-  claim if @version == versions.latest {
-    every at in 1..@members.size {
-      parent = @members[reading.processes[at].parent]
-      phrases.notes_moved(parent.phrase.melody, @members[at].phrase.melody) == 3
+spec fn Member.varies(self, parent: Member) -> Bool {
+  phrases.notes_moved(parent.phrase.melody, @phrase.melody) == 3
+}
+
+pub fn Family.update(edit self, settings: Settings, reading: Reading) {
+  claim @members.size == reading.processes.size and @version == old @version
+
+  // Every child's phrase is the one that its parent has now, with three notes moved. Until version
+  // 3, only a newcomer's was.
+  claim every at in 1..@members.size {
+    process = reading.processes[at]
+    @members[at].varies(@members[process.parent])
+      or (@version < 3
+        and (old @members).any(
+          member => member.identity == process.identity() and member.name == process.name
+        ))
+  }
+
+  // Together these say that a phrase repeats, as long as the name, the parent and its phrase do.
+  claim every at, member in @members {
+    member.is_of(reading.processes, at) and (old self).repeats(member)
+  }
+
+  claim if @version >= 3 {
+    @members[0].phrase == phrases.theme and every at in 1..@members.size {
+      (child, parent) = (@members[at], @members[reading.processes[at].parent])
+      child.phrase == parent.phrase.varied(child.name, child.twin)
     }
   }
 
-  // A newcomer's phrase is its parent's, with three notes moved.
-  claim every at in 1..@members.size {
-    process = reading.processes[at]
-    (old @members).any(
-      member => member.identity == process.identity() and member.name == process.name
-    )
-      or phrases.notes_moved(@members[process.parent].phrase.melody, @members[at].phrase.melody)
-        == 3
-  }
-
-  // A process that was there before, with the same name, repeats the phrase that it had.
-  claim every at, process in reading.processes {
-    is_repeated(old @members, process, @members[at].phrase)
-  }
-
+  processes = reading.processes
   now_ms = settings.ms_at(reading.step)
   known = Map.of(@members, member => (member.identity, member))
   var members = List<Member>(), next_twins = Map<(Size, Text), Size>()
   if versions.keeps_twins_apart(@version) {
-    for process in reading.processes[1..] {
+    for at in 1..processes.size {
+      process = processes[at]
       member = known.get(process.identity()) else continue
-      if member.name != process.name { continue }
+      if not member.keeps_place(process.name, parent_of(processes, at), @version) { continue }
       edit next_twin = next_twins.get_or_insert((process.parent, process.name), 0)
       next_twin = max(next_twin, twin_after(member.twin))
     }
   }
 
-  for at, process in reading.processes {
+  for at, process in processes {
     invariant members.size == at
-    invariant every done in 0..at {
-      is_repeated(@members, reading.processes[done], members[done].phrase)
-    }
+    invariant every done, member in members { member.is_of(processes, done) and @repeats(member) }
 
     invariant every done in 1..at {
-      child = reading.processes[done]
-      @members.any(member => member.identity == child.identity() and member.name == child.name)
-        or phrases.notes_moved(members[child.parent].phrase.melody, members[done].phrase.melody)
-          == 3
+      child = processes[done]
+      members[done].varies(members[child.parent])
+        or (@version < 3
+          and @members.any(
+            member => member.identity == child.identity() and member.name == child.name
+          ))
+    }
+
+    invariant if @version >= 3 and at > 0 {
+      members[0].phrase == phrases.theme and every done in 1..at {
+        child = members[done]
+        child.phrase == members[processes[done].parent].phrase.varied(child.name, child.twin)
+      }
     }
 
     earlier = known.get(process.identity())
+    parent = parent_of(processes, at)
     edit next_twin = next_twins.get_or_insert((process.parent, process.name), 0)
-
-    // A new name usually means that the process has become another program, by exec.
-    (twin, phrase) = if earlier is some(member) and member.name == process.name {
-      (member.twin, member.phrase)
-    } else if at == 0 {
-      (0, phrases.theme)
-    } else {
-      (next_twin, members[process.parent].phrase.varied(process.name, next_twin))
+    var twin = if at == 0 { 0 } else { next_twin }, kept_phrase: Phrase? = none
+    if earlier is some(member) and member.keeps_place(process.name, parent, @version) {
+      twin = member.twin
+      if not versions.follows_parents(@version) { kept_phrase = member.phrase }
     }
+
+    phrase = kept_phrase
+      else if at == 0 {
+        phrases.theme
+      } else {
+        members[process.parent].phrase.varied(process.name, twin)
+      }
 
     if at > 0 { next_twin = max(next_twin, twin_after(twin)) }
     load = if earlier is some(member) {
@@ -103,6 +137,7 @@ pub fn Family.update(edit self, settings: Settings, reading: Reading) {
 
     members.push(Member {
       identity: process.identity(),
+      parent,
       name: process.name,
       twin,
       cpu_ms: process.cpu_ms,

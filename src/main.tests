@@ -6,7 +6,7 @@ import server/scenarios {
 import sim
 import tasks
 import unix { SignalKind }
-import ./readings { ReadingStep }
+import ./readings { Reading, ReadingStep }
 import ./recording { encode_reading, encode_settings }
 import ./samples { c_major, process, reading, stat }
 
@@ -76,11 +76,13 @@ test "a signal ends the notes of a replay" with scenarios {
   })
 }
 
-// The performance was suspended just after its first step.
-fn suspended_take(version: Int) -> Text {
-  header = encode_settings(c_major).replace(`"version":2`, "\"version\":{version}")
-  "{header}\n{encode_reading(reading(0, []))}\n{encode_reading(reading(100, []))}\n"
+fn take_of(version: Int, readings: [Reading]) -> Text {
+  header = encode_settings(c_major).replace(`"version":3`, "\"version\":{version}")
+  "{header}\n" + readings.map(each => "{encode_reading(each)}\n").join("")
 }
+
+// The performance was held up just after its first step.
+fn suspended_take(version: Int) -> Text { take_of(version, [reading(0, []), reading(100, [])]) }
 
 test "a replay ends a note after a beat, without waiting for the next reading" with scenarios {
   with_tool(() => {

@@ -24,6 +24,13 @@ pub type Tree = List<Process>
   where it.size > 0 and every at in 1..it.size { it[at].parent < at },
     "must have the shell first, and each parent before its children"
 
+// Returns none for the shell.
+pub fn parent_of(processes: Tree, at: Size) -> Identity? {
+  require at < processes.size
+
+  if at == 0 { none } else { processes[processes[at].parent].identity() }
+}
+
 // There's always a step after a reading's, at which its notes can end.
 pub type ReadingStep = Step where it < music.last_step
 

@@ -1,7 +1,7 @@
 // A recording has to keep the score that was performed. So a change to how readings sound needs a
 // new version, and a recording is always played by the rules of the version that made it.
 
-pub const latest = 2
+pub const latest = 3
 pub type Version = Int where 1 <= it <= latest, "isn't one that this program can play"
 
 // In version 1, a note rang on through skipped steps, however many there were.
@@ -9,3 +9,6 @@ pub fn ends_notes_between_readings(version: Version) -> Bool { version >= 2 }
 
 // In version 1, a process that took the name of a younger sibling could take its phrase too.
 pub fn keeps_twins_apart(version: Version) -> Bool { version >= 2 }
+
+// Until version 3, a child kept its phrase when its parent took a new one, or when it was adopted.
+pub fn follows_parents(version: Version) -> Bool { version >= 3 }
