@@ -6,7 +6,7 @@ import server/scenarios {
 import sim
 import tasks
 import unix { SignalKind }
-import ./readings { Reading, ReadingStep }
+import ./readings { Process, Reading, ReadingStep }
 import ./recording { encode_reading, encode_settings }
 import ./samples { c_major, process, reading, stat }
 
@@ -103,6 +103,156 @@ test "a recording of version 1 keeps the long note that was performed" with scen
     write_file("take", suspended_take(1))
     expect run_command("replay take --fast")
       == CommandResult { stdout: "0 on 1 72 68 1 sh\n12500 off 1 72\n" }
+  })
+}
+
+// To save room, the score may have commas between its events.
+fn expect_score(version: Int, readings: [Reading], score: Str) {
+  with_tool(() => {
+    write_file("take", take_of(version, readings))
+    expect run_command("replay take --fast")
+      == CommandResult { stdout: score.replace(", ", "\n") + "\n" }
+  })
+}
+
+fn every_eighth_note(count: u8, processes: fn(Int) -> List<Process>) -> List<Reading> {
+  List.filled_by(count, at => Reading { step: 2 * at, processes: processes(2 * at) })
+}
+
+fn subshell(step: Int) -> Process {
+  process(11, if step < 6 { "bash" } else { "cat" })
+}
+
+fn renamed_branch() -> List<Reading> {
+  every_eighth_note(12, step => [
+    process(10, "sh"),
+    subshell(step),
+    process(12, "timeout", 1),
+    process(13, "sleep", 2),
+  ])
+}
+
+test "a child and a grandchild follow a renamed parent" with scenarios {
+  expect_score(3, renamed_branch(), """
+    0 on 1 72 68 10 sh, 0 on 2 81 68 11 bash, 0 on 3 74 68 12 timeout, 0 on 4 74 68 13 sleep
+    250 off 3 74, 250 on 3 76 56 12 timeout, 500 off 1 72, 500 off 2 81, 500 off 4 74
+    500 on 2 76 68 11 bash, 500 on 4 77 68 13 sleep, 750 off 3 76, 750 on 1 79 56 10 sh
+    1000 off 2 76, 1000 off 4 77, 1000 on 3 72 68 12 timeout, 1250 off 1 79, 1250 on 2 76 56 11 cat
+    1250 on 4 76 56 13 sleep, 1500 off 3 72, 1500 on 1 76 68 10 sh, 1750 off 2 76, 1750 off 4 76
+    1750 on 2 72 56 11 cat, 1750 on 3 76 56 12 timeout, 2000 off 1 76, 2000 on 1 72 68 10 sh
+    2000 on 4 79 68 13 sleep, 2250 off 2 72, 2250 off 3 76, 2500 off 1 72, 2500 off 4 79
+    2500 on 2 77 68 11 cat, 2500 on 3 76 68 12 timeout, 2500 on 4 72 68 13 sleep
+    2750 on 1 79 56 10 sh, 2875 off 1 79, 2875 off 2 77, 2875 off 3 76, 2875 off 4 72
+    """)
+}
+
+test "in a recording of version 2, they keep the phrases that were performed" with scenarios {
+  expect_score(2, renamed_branch(), """
+    0 on 1 72 68 10 sh, 0 on 2 81 68 11 bash, 0 on 3 74 68 12 timeout, 0 on 4 74 68 13 sleep
+    250 off 3 74, 250 on 3 76 56 12 timeout, 500 off 1 72, 500 off 2 81, 500 off 4 74
+    500 on 2 76 68 11 bash, 500 on 4 77 68 13 sleep, 750 off 3 76, 750 on 1 79 56 10 sh
+    1000 off 2 76, 1000 off 4 77, 1000 on 3 77 68 12 timeout, 1250 off 1 79, 1250 on 2 76 56 11 cat
+    1250 on 4 79 56 13 sleep, 1500 off 3 77, 1500 on 1 76 68 10 sh, 1750 off 2 76, 1750 off 4 79
+    1750 on 2 72 56 11 cat, 1750 on 3 76 56 12 timeout, 1750 on 4 76 56 13 sleep, 2000 off 1 76
+    2000 on 1 72 68 10 sh, 2250 off 2 72, 2250 off 3 76, 2250 off 4 76, 2250 on 3 76 56 12 timeout
+    2500 off 1 72, 2500 on 2 77 68 11 cat, 2500 on 4 77 68 13 sleep, 2750 off 3 76
+    2750 on 1 79 56 10 sh, 2875 off 1 79, 2875 off 2 77, 2875 off 4 77
+    """)
+}
+
+test "twins follow a renamed parent in their own ways, after the oldest has gone" with scenarios {
+  readings = every_eighth_note(12, step => {
+    var processes: List<Process> = [process(10, "sh"), subshell(step)]
+    for pid in (if step < 4 { 12 } else { 13 })..=14 { processes.push(process(pid, "sleep", 1)) }
+    processes
+  })
+
+  expect_score(3, readings, """
+    0 on 1 72 68 10 sh, 0 on 2 81 71 11 bash, 0 on 3 79 68 12 sleep, 0 on 4 79 68 13 sleep
+    250 off 4 79, 250 on 4 76 56 13 sleep, 500 off 1 72, 500 off 2 81, 500 off 3 79
+    500 on 2 76 68 11 bash, 500 on 3 77 68 14 sleep, 750 off 3 77, 750 off 4 76
+    750 on 1 79 56 10 sh, 750 on 3 72 56 14 sleep, 1000 off 2 76, 1000 on 4 76 68 13 sleep
+    1250 off 1 79, 1250 off 3 72, 1250 on 2 76 56 11 cat, 1500 off 4 76, 1500 on 1 76 68 10 sh
+    1500 on 3 76 68 14 sleep, 1500 on 4 72 68 13 sleep, 1750 off 2 76, 1750 on 2 72 56 11 cat
+    2000 off 1 76, 2000 off 3 76, 2000 off 4 72, 2000 on 1 72 68 10 sh, 2250 off 2 72
+    2250 on 3 76 56 14 sleep, 2250 on 4 74 56 13 sleep, 2500 off 1 72, 2500 on 2 77 68 11 cat
+    2750 off 3 76, 2750 off 4 74, 2750 on 1 79 56 10 sh, 2750 on 3 72 56 14 sleep, 2875 off 1 79
+    2875 off 2 77, 2875 off 3 72
+    """)
+}
+
+test "a busy child keeps its voice and load when its parent is renamed" with scenarios {
+  readings = List.filled_by(12, step => Reading {
+    step,
+    processes: [
+      process(10, "sh"),
+      subshell(step),
+      Process { ..process(12, "yes", 1), cpu_ms: 125 * step },
+    ],
+  })
+
+  expect_score(3, readings, """
+    0 on 1 72 68 10 sh, 0 on 2 81 68 11 bash, 0 on 3 79 68 12 yes, 250 off 3 79
+    250 on 3 81 69 12 yes, 500 off 1 72, 500 off 2 81, 500 off 3 81, 500 on 2 76 68 11 bash
+    500 on 3 79 89 12 yes, 625 off 3 79, 625 on 3 77 80 12 yes, 750 off 3 77, 750 on 1 79 56 10 sh
+    750 on 3 77 82 12 yes, 875 off 3 77, 875 on 3 77 83 12 yes, 1000 off 2 76, 1000 off 3 77
+    1000 on 3 81 96 12 yes, 1125 off 3 81, 1125 on 3 83 85 12 yes, 1250 off 1 79, 1250 off 3 83
+    1250 on 2 76 56 11 cat, 1250 on 3 79 86 12 yes, 1375 off 3 79, 1375 on 3 77 86 12 yes
+    1500 off 2 76, 1500 off 3 77
+    """)
+}
+
+test "a renamed shell keeps its theme, and its child keeps its phrase" with scenarios {
+  readings = every_eighth_note(8, step => [
+    process(10, if step < 4 { "sh" } else { "zsh" }),
+    process(11, "sleep"),
+  ])
+  expect_score(3, readings, """
+    0 on 1 72 68 10 sh, 0 on 2 77 68 11 sleep, 250 off 2 77, 250 on 2 79 56 11 sleep, 500 off 1 72
+    750 off 2 79, 750 on 1 79 56 10 zsh, 1000 on 2 79 68 11 sleep, 1250 off 1 79, 1500 off 2 79
+    1500 on 1 76 68 10 zsh, 1500 on 2 72 68 11 sleep, 1875 off 1 76, 1875 off 2 72
+    """)
+}
+
+fn loop_with_a_gap() -> List<Reading> {
+  readings = [0, 1, 2, 3, 4, 5, 6, 22].map(step => Reading {
+    step,
+    processes: [
+      process(10, "sh"),
+      Process { ..process(20 + step, "sha256sum"), started: 2 + step, cpu_ms: 100 },
+    ],
+  })
+
+  readings + [Reading { step: 23, processes: [process(10, "sh")] }]
+}
+
+test "in a recording of version 2, a loop of brief commands still sounds idle" with scenarios {
+  expect_score(2, loop_with_a_gap(), """
+    0 on 1 72 68 10 sh, 0 on 2 79 68 20 sha256sum, 125 off 2 79, 125 on 2 77 56 21 sha256sum
+    250 off 2 77, 250 on 2 76 56 22 sha256sum, 375 off 2 76, 375 on 2 79 56 23 sha256sum
+    500 off 1 72, 500 off 2 79, 500 on 2 77 68 24 sha256sum, 625 off 2 77
+    625 on 2 76 56 25 sha256sum, 750 off 2 76, 750 on 1 79 56 10 sh, 750 on 2 72 56 26 sha256sum
+    1250 off 1 79, 1250 off 2 72, 2750 on 1 79 56 10 sh, 2750 on 2 72 56 42 sha256sum, 2875 off 2 72
+    3000 off 1 79
+    """)
+}
+
+test "in one of version 1, its notes also ring through a gap" with scenarios {
+  expect_score(1, loop_with_a_gap(), """
+    0 on 1 72 68 10 sh, 0 on 2 79 68 20 sha256sum, 125 off 2 79, 125 on 2 77 56 21 sha256sum
+    250 off 2 77, 250 on 2 76 56 22 sha256sum, 375 off 2 76, 375 on 2 79 56 23 sha256sum
+    500 off 1 72, 500 off 2 79, 500 on 2 77 68 24 sha256sum, 625 off 2 77
+    625 on 2 76 56 25 sha256sum, 750 off 2 76, 750 on 1 79 56 10 sh, 750 on 2 72 56 26 sha256sum
+    2750 off 1 79, 2750 off 2 72, 2750 on 1 79 56 10 sh, 2750 on 2 72 56 42 sha256sum, 2875 off 2 72
+    3000 off 1 79
+    """)
+}
+
+test "a recording of an unknown version isn't played" with scenarios {
+  with_tool(() => {
+    write_file("take", take_of(99, [reading(0, [process(11, "sleep")])]))
+    outcome = run_command("replay take --fast")
+    expect outcome.exit_code == 1 and outcome.stdout == "" and outcome.stderr.contains("version")
   })
 }
 
