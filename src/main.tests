@@ -8,7 +8,7 @@ import tasks
 import unix { SignalKind }
 import ./readings { Process, Reading, ReadingStep }
 import ./recording { encode_reading, encode_settings }
-import ./samples { c_major, process, reading, stat }
+import ./samples { c_major, process, reading, stat, with_times }
 
 fn with_tool(scene: fn()) { scenarios.run(main, autostart: false, scene) }
 
@@ -34,6 +34,8 @@ const short_score = """
   2000 off 1 76
 
   """
+
+fn ms_of(line: Str) -> Int { line.cut(' ').0.to_int() else panic("a line has no time") }
 
 // Reads a score as a synthesizer would, and checks that its notes pair up and all end.
 fn expect_every_note_ends(score: Str) {
@@ -324,6 +326,28 @@ test "a performance ends with its shell, and replays exactly" with scenarios {
   })
 }
 
+test "a loop of brief commands sounds as busy as it is" with scenarios {
+  (percent, fewest, most) = each((99, 14, 16), (6, 5, 9))
+  with_tool(() => {
+    shell = stat(7000, "bash", 1)
+    write_file("/proc/7000/stat", with_times(shell, 0, 0))
+    player = start_command("play 7000 take")
+    for tick in 0..800 {
+      write_file("/proc/7000/stat", with_times(shell, 0, tick * percent / 100))
+      wait(10ms)
+    }
+
+    remove_file("/proc/7000/stat")
+    expect player.wait_for_exit(1s) == 0
+    expect_faithful_replay(player)
+    for bar in 1..4 {
+      notes =
+        player.stdout().lines().count(line => line.contains(" on ") and ms_of(line) / 2000 == bar)
+      expect fewest <= notes <= most
+    }
+  })
+}
+
 // The claims take the order of the keys on trust. The shell's first note is the key's own.
 test "each key that can be asked for is the one that's heard" with scenarios {
   names = ["c", "c-sharp", "d", "e-flat", "e", "f", "f-sharp", "g", "a-flat", "a", "b-flat", "b"]
@@ -461,8 +485,7 @@ fn Listener.now_ms(self) -> Int { scenarios.now() - @began_ms }
 fn Listener.listen_until(edit self, end_ms: Int) {
   while @now_ms() < end_ms {
     for line in @player.stdout().lines()[@arrivals.size..] {
-      due_ms = line.cut(' ').0.to_int() else panic("a line has no time")
-      @arrivals.push(Arrival { line, due_ms, heard_ms: @now_ms() })
+      @arrivals.push(Arrival { line, due_ms: ms_of(line), heard_ms: @now_ms() })
     }
 
     child = stat(7001, "ls", 7000, started: 2 + @now_ms())

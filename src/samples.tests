@@ -20,3 +20,8 @@ pub fn reading(step: ReadingStep, descendants: [Process]) -> Reading {
 pub fn stat(pid: Int, name: Str, parent: Int, state: Str = "S", started: Int = 1) -> Text {
   "{pid} ({name}) {state} {parent} 1 1 0 -1 4194304 102 0 0 0 3 2 70 80 20 0 1 0 {started} 3133440 200 0\n"
 }
+
+// Sets the ticks that a process has used, and those of the children that it has waited for.
+pub fn with_times(stat_line: Str, own: Int, waited: Int) -> Text {
+  stat_line.replace(" 3 2 70 80 ", " {own - own / 3} {own / 3} {waited - waited / 3} {waited / 3} ")
+}
