@@ -1,5 +1,9 @@
 import system { FakeDisk }
-import ./samples { stat }
+import ./family { Family }
+import ./music { Settings }
+import ./readings { Reading }
+import ./samples { c_major, stat, with_times }
+import ./versions
 
 with Fs, Disk, FileInfo, FileControl = FakeDisk.new()
 
@@ -128,4 +132,84 @@ test "a process is sampled the same, whichever of its threads are left" (program
   }
 
   expect whole?.last()?.pid == pid and sampler.sample() == whole
+}
+
+// A process in a model that knows of every tick whether it has been heard. `own` and `waited` are
+// what Linux shows. `fresh` came since the last reading, and `missed` before it was first seen.
+data Worker {
+  pid: Int,
+  parent: Int,
+  is_zombie: Bool = false,
+  was_seen: Bool = false,
+  own: Size = 0,
+  waited: Size = 0,
+  fresh: Size = 0,
+  missed: Size = 0,
+  heard_ms: Size = 0,
+}
+
+type Ticks = Int where 1 <= it <= 5
+
+// With `vanish`, a process exits if it hasn't yet, and its parent waits for it.
+type Deed = fork | work(Ticks) | exit | vanish
+
+fn act(edit workers: List<Worker>, at: Size, deed: Deed, free_pid: Int) {
+  worker = copy workers[at]
+
+  // What's heard of an orphan is one of README.md's limits, and has a test of its own.
+  may_exit = at > 0 and workers.all(other => other.parent != worker.pid)
+  match deed {
+    :fork => if not worker.is_zombie { workers.push(Worker { pid: free_pid, parent: worker.pid }) }
+    :work(ticks) => if not worker.is_zombie {
+      workers[at].own += ticks
+      workers[at].fresh += ticks
+    }
+    :exit => if may_exit { workers[at].is_zombie = true }
+    :vanish => if may_exit {
+      workers.remove(at)
+      io.remove_tree("/proc/{worker.pid}")
+      edit parent = workers.first_where(other => other.pid == worker.parent) else panic("an orphan")
+      parent.waited += worker.own + worker.waited
+      parent.fresh += worker.missed + worker.fresh
+    }
+  }
+}
+
+fn Worker.show(edit self) {
+  line = stat(@pid, "sh", @parent, if @is_zombie { "Z" } else { "R" })
+  io.make_folders("/proc/{@pid}")
+  io.save("/proc/{@pid}/stat", with_times(line, @own, @waited))
+  if @is_zombie { return }
+  if @was_seen { @heard_ms += 10 * @fresh } else { @missed = @fresh }
+  @fresh = 0
+  @was_seen = true
+}
+
+test "each tick is heard once, by its process or by the one that waited for it" (
+  moments: [[(u8, Deed); 6]; 10],
+) {
+  set_time_limit(120s)
+  settings = Settings { ..c_major, tempo: 20 }  // Steps are long, so that few fill a core.
+  var workers: List<Worker> = [Worker { pid: 10, parent: 1 }], free_pid = 995
+  var family = Family.new(versions.latest), expected = Family.new(versions.latest)
+  for step, deeds in moments {
+    for (choice, deed) in deeds {
+      act(edit workers, Int(choice) % workers.size, deed, free_pid)
+      free_pid += 1
+    }
+
+    for edit worker in workers { worker.show() }
+    processes = sampler.sample() else panic("the shell has gone")
+    family.update(settings, Reading { step, processes })
+
+    // It should sound as if each process had itself used all that's heard through it.
+    as_heard = processes.map(seen => Process {
+      ..samples.process(seen.pid, seen.name, seen.parent),
+      cpu_ms: workers.first_where(worker => worker.pid == seen.pid)?.heard_ms
+        else panic("a stranger"),
+    })
+
+    expected.update(settings, Reading { step, processes: as_heard })
+    expect family.members.map(member => member.load) == expected.members.map(member => member.load)
+  }
 }
