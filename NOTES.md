@@ -12,9 +12,6 @@
   event, with MIDI's numbers for pitch and velocity.
 - **Is an orphan still in the family?** Here it isn't. When its parent exits, Linux moves it out
   from under the shell, and it falls silent. So `(program &)` isn't heard.
-- **Should brief programs count as processor use?** Here only a process's own time between two
-  readings counts. So a loop of tiny commands can fill a core and sound nearly idle. The alternative
-  is to give their time to the parent that waited for them.
 - **Should a named pipe join processes?** Here only unnamed ones do. Telling a named pipe from a file
   means following links out of /proc, so treeplay would have to be allowed to read anything.
 - **Is a process stopped while a debugger holds it?** Here it plays on, as if idle. The alternative
@@ -52,6 +49,9 @@
 - A process that's adopted within the family varies its new parent's phrase, as a newcomer there
   would. So its new siblings keep theirs.
 - A voice's load is averaged over about four readings, and anything above one core counts as one.
+- When a process has waited for a child, whatever of that child's processor time hasn't been heard
+  counts as the process's own. That includes what it used before it was first seen. Time that was
+  heard isn't heard again, however long the child was a zombie.
 - A socket doesn't join processes. Nor does a pipe to a process outside the family, or to one whose
   descriptors we aren't allowed to see.
 - A process that holds both ends of a pipe isn't joined by that pipe.

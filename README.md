@@ -38,6 +38,7 @@ before, so what you do is heard within two steps.
 | start a program | its parent's phrase, entering at another point of the bar, with three notes moved. The same name under the same parent gives the same phrase, but two that run at once are varied separately |
 | `exec` another program | that program's phrase, and its descendants' variations of it. The shell keeps its theme |
 | use the processor | more of the phrase, from 3 notes a bar when idle to 16 at a full core, and louder |
+| run brief commands in a loop | their processor use, in the voice of the process that waits for them |
 | use memory | the phrase drop an octave at each of 2 MiB, 16 MiB, 128 MiB and 1 GiB |
 | join programs with a pipe | them take a bar each in turn. Each opens with the last half of its partner's phrase, and closes with its own |
 | stop or end a program | its note end at the next reading |
@@ -76,6 +77,10 @@ hour for each process, at the default tempo.
   middle of printing comes out then, even off the beat.
 - Notes also ring while the disk or /proc is stalled, but a signal still ends them. If a write is
   stuck a second after that, treeplay says so, and the recording may have one unplayed reading.
+- The readings don't say who waited for a process that has left the family. treeplay takes it to be
+  its nearest ancestor that's left, by that reading or the next. If it wasn't, as with an orphan, that
+  ancestor's brief commands may go unheard for those two readings.
+- A child's unheard time all arrives at one reading, where more than a core counts as one.
 - Pipes are seen on Linux 5.14 or later.
 
 ## What's proved, and what's tested

@@ -148,6 +148,8 @@ data Sighting {
   parent: Few,
   name: Few,
   cpu_ms: Size,
+  waited_ms: Size,
+  zombie: Few,
   memory_kib: Size,
   is_stopped: Bool,
   input: Few,
@@ -166,6 +168,8 @@ test "in any family, only processes that are running sound, each in one voice" (
       descendants.push(Process {
         ..process(seen.pid + 2, "{seen.name}", parent: seen.parent % (descendants.size + 1)),
         cpu_ms: seen.cpu_ms,
+        waited_ms: seen.waited_ms,
+        zombies: [process(seen.zombie + 2, "").identity()],
         memory_kib: seen.memory_kib,
         is_stopped: seen.is_stopped,
         reads: [seen.input],

@@ -1,7 +1,8 @@
 // Follows each process from one reading to the next, to give it a phrase and measure its load.
+import ./ledger { Ledger }
 import ./music { Settings }
 import ./phrases { Phrase }
-import ./readings { Identity, Process, Reading, Tree, parent_of }
+import ./readings { Identity, Reading, Tree, parent_of }
 import ./versions { Version }
 
 // Recent processor use, in thousandths of a core. More than a core counts as one.
@@ -13,15 +14,21 @@ pub type Member {
   parent: Identity?,
   name: Text,
   twin: Size,
-  cpu_ms: Size,
   pub readonly phrase: Phrase,
   pub readonly load: Load,
 }
 
 // `members` has one for each process of the latest reading, in the same order.
-pub type Family { pub readonly members: List<Member>, read_at_ms: Size, version: Version }
+pub type Family {
+  pub readonly members: List<Member>,
+  ledger: Ledger,
+  read_at_ms: Size,
+  version: Version,
+}
 
-pub fn Family.new(version: Version) -> Family { Family { members: [], read_at_ms: 0, version } }
+pub fn Family.new(version: Version) -> Family {
+  Family { members: [], ledger: Ledger.new(), read_at_ms: 0, version }
+}
 
 // Whether a process is still the same twin, or has to be told apart from other siblings now. A new
 // name usually means that it has become another program, by exec.
@@ -80,6 +87,7 @@ pub fn Family.update(edit self, settings: Settings, reading: Reading) {
 
   processes = reading.processes
   now_ms = settings.ms_at(reading.step)
+  unheard_ms = @ledger.update(processes, @version)
   known = Map.of(@members, member => (member.identity, member))
   var members = List<Member>(), next_twins = Map<(Size, Text), Size>()
   if versions.keeps_twins_apart(@version) {
@@ -130,7 +138,7 @@ pub fn Family.update(edit self, settings: Settings, reading: Reading) {
 
     if at > 0 { next_twin = max(next_twin, twin_after(twin)) }
     load = if earlier is some(member) {
-      member.load_after(process, now_ms - @read_at_ms)
+      member.load_after(unheard_ms[at], now_ms - @read_at_ms)
     } else {
       0
     }
@@ -140,21 +148,20 @@ pub fn Family.update(edit self, settings: Settings, reading: Reading) {
       parent,
       name: process.name,
       twin,
-      cpu_ms: process.cpu_ms,
       phrase,
       load,
     })
   }
 
-  self = Family { members, read_at_ms: now_ms, version: @version }
+  @members = members
+  @read_at_ms = now_ms
 }
 
 fn twin_after(twin: Size) -> Size { Size.of(twin + 1) else panic("no shell has 2^56 children") }
 
 // Linux counts processor time in lumps of 10 ms, so the load is averaged over about a beat.
-fn Member.load_after(self, now: Process, elapsed_ms: Int) -> Load {
+fn Member.load_after(self, used_ms: Size, elapsed_ms: Int) -> Load {
   if elapsed_ms <= 0 { panic("each reading is at a later step than the last") }
-  used_ms = (now.cpu_ms - @cpu_ms).clamp(0, elapsed_ms)
-  latest = i128(used_ms) * full_load / elapsed_ms
+  latest = i128(min(used_ms, elapsed_ms)) * full_load / elapsed_ms
   (3 * @load + Int(latest)) / 4
 }

@@ -1,4 +1,5 @@
 import ./phrases { theme }
+import ./readings { Process }
 import ./samples { c_major, process, reading }
 
 fn Family.phrases(self) -> List<Phrase> { @members.map(member => member.phrase) }

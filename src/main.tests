@@ -348,6 +348,32 @@ test "a loop of brief commands sounds as busy as it is" with scenarios {
   })
 }
 
+test "a child that's waited for in the middle of a sample isn't heard again" with scenarios {
+  (child, read_last) = each((6999, 7000), (7001, 7001))
+  with_tool(() => {
+    (shell, worker) = (stat(7000, "sh", 1), stat(child, "yes", 7000))
+    write_file("/proc/7000/stat", with_times(shell, 0, 0))
+    write_file("/proc/{child}/stat", with_times(worker, 0, 0))
+    player = start_command("play 7000 take")
+    wait(500ms)
+    write_file("/proc/{child}/stat", with_times(worker, 50, 0))
+    wait(500ms)
+    set_disk_fault(:stalled("/proc/{read_last}/stat"))
+    wait(200ms)
+    main_host().edit_disk(disk => {
+      disk.files.swap_remove("/proc/{child}/stat")
+      disk.files["/proc/7000/stat"] = with_times(shell, 0, 50).into_bytes()
+    })
+
+    set_disk_fault(:ok)
+    wait(3s)
+    player.signal(:int)
+    expect player.wait_for_exit(1s) == 130
+    expect player.stdout().lines().filter(line => line.ends_with(" sh")).map(ms_of)
+      == [0, 750, 1500, 2000, 2750, 3500, 4000]
+  })
+}
+
 // The claims take the order of the keys on trust. The shell's first note is the key's own.
 test "each key that can be asked for is the one that's heard" with scenarios {
   names = ["c", "c-sharp", "d", "e-flat", "e", "f", "f-sharp", "g", "a-flat", "a", "b-flat", "b"]
@@ -715,6 +741,7 @@ test "a second performance can't take the first one's recording" with scenarios 
 test "a wrong pid or option records nothing" with scenarios {
   with_tool(() => {
     write_file("/proc/7000/stat", stat(7000, "sh", 1))
+    if each(false, true) { write_file("/proc/5/stat", stat(5, "sh", 1, "Z")) }
     expect run_command("play 5 take")
       == CommandResult { exit_code: 1, stderr: "treeplay: no running process has the pid 5\n" }
     for option in ["--tempo 19", "--tempo 301", "--voices 0", "--voices 17", "--key h"] {

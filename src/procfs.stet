@@ -14,7 +14,8 @@ pub type Sampler { shell: Identity, own_pid: Int, page_kib: u32, pipe_mount: Int
 pub fn Sampler.new(shell_pid: Int) -> Sampler {
   :ok(memory) = Machine.memory() else fail error.other("can't find the size of a memory page")
   page_kib = u32.of(memory.page / 1024) else panic("a page is far smaller than 4 TiB")
-  shell = living_processes(page_kib).first_where(each => each.process.pid == shell_pid)
+  shell = all_processes(page_kib)
+      .first_where(each => each.process.pid == shell_pid and not each.is_zombie)
     else fail NoSuchProcess { pid: shell_pid }
   own_pid = unix.Process.pid()
   Sampler {
@@ -29,8 +30,8 @@ pub fn Sampler.sees_pipes(self) -> Bool { @pipe_mount is not none }
 
 // Returns the shell and its descendants, or none once the shell has exited.
 pub fn Sampler.sample(self) -> Tree? {
-  var found = living_processes(@page_kib)
-  at = try found.find_where(each => each.process.identity() == @shell)
+  var found = all_processes(@page_kib)
+  at = try found.find_where(each => each.process.identity() == @shell and not each.is_zombie)
   shell = found.swap_remove(at)
   found.retain(each => each.process.pid != @own_pid)
   found.sort_by(each => (each.process.started, each.process.pid))
@@ -65,14 +66,25 @@ fn inodes(open: [Descriptor], access: Access) -> List<Size> {
 }
 
 // A process as one of its threads shows it, before its place in the family is known.
-data Found { parent_pid: Size, process: Process, has_thread_ended: Bool = false }
+data Found {
+  parent_pid: Size,
+  process: Process,
+  has_thread_ended: Bool = false,
+  is_zombie: Bool = false,
+}
 
 fn Sampler.family_of(self, shell: Found, others: [Found]) -> Tree {
   var children = others.group_by(each => each.parent_pid)
   var family: List<Process> = [@in_full(shell)], parent: Size = 0
   while parent < family.size {
     for child in children.swap_remove(family[parent].pid) else [] {
-      family.push(Process { ..@in_full(child), parent })
+      has_time = child.process.cpu_ms + child.process.waited_ms > 0
+      if has_time and may_be_counted_twice(child) { continue }
+      if not child.is_zombie {
+        family.push(Process { ..@in_full(child), parent })
+      } else if has_time {
+        family[parent].zombies.push(child.process.identity())
+      }
     }
 
     parent += 1
@@ -81,11 +93,17 @@ fn Sampler.family_of(self, shell: Found, others: [Found]) -> Tree {
   family
 }
 
-fn living_processes(page_kib: u32) -> List<Found> {
+// /proc is read in order of name. If a child came before its parent and has gone since, its time
+// may already be in the parent's `waited_ms`.
+fn may_be_counted_twice(child: Found) -> Bool {
+  "{child.process.pid}" < "{child.parent_pid}" and not io.exists("/proc/{child.process.pid}")
+}
+
+fn all_processes(page_kib: u32) -> List<Found> {
   var found = List<Found>()
   for name in io.list_names("/proc") {
     pid = name.parse_digits(10) else continue
-    if read_stat("/proc/{pid}", page_kib) is some(living) { found.push(living) }
+    if read_stat("/proc/{pid}", page_kib) is some(process) { found.push(process) }
   }
 
   found
@@ -109,16 +127,14 @@ fn unless_hidden<T: Owned>(folder: Path, look: fn() -> T fails io.Error) -> T? {
 
 const ms_per_tick = 10  // Linux's USER_HZ is 100, however the kernel is configured.
 
-// Parses /proc/PID/stat, and returns none for a process that has exited.
+// Parses /proc/PID/stat, and returns none for a process that's being removed.
 fn parse_stat(stat: [u8], page_kib: u32) -> Found? {
   // The name is in parentheses, and may itself have parentheses, spaces and newlines.
   (head, some(tail)) = stat.cut_last(')') else fail bad_stat()
   (pid, some(name)) = head.cut('(') else fail bad_stat()
   fields = tail.words().list()
   state = fields.first() else fail bad_stat()
-
-  // A process whose main thread has ended looks like a zombie while its other threads run on.
-  if state == "X" or (state == "Z" and field(fields, 20) <= 1) { return none }
+  if state == "X" { return none }
 
   Found {
     parent_pid: field(fields, 4),
@@ -128,10 +144,14 @@ fn parse_stat(stat: [u8], page_kib: u32) -> Found? {
       parent: 0,
       name: name.utf8_lossy(),
       cpu_ms: size((field(fields, 14) + field(fields, 15)) * ms_per_tick),
+      waited_ms: size((field(fields, 16) + field(fields, 17)) * ms_per_tick),
       memory_kib: size(field(fields, 24).checked_mul(page_kib)),
       is_stopped: state == "T",
     },
     has_thread_ended: state == "Z",
+
+    // A process whose main thread has ended looks like a zombie while its other threads run on.
+    is_zombie: state == "Z" and field(fields, 20) <= 1,
   }
 }
 

@@ -35,6 +35,7 @@ test "a stat line is read whatever the name holds" {
       parent: 0,
       name,
       cpu_ms: 50,
+      waited_ms: 1500,
       memory_kib: 3200,
       is_stopped: true,
     },
@@ -44,9 +45,11 @@ test "a stat line is read whatever the name holds" {
 }
 
 test "a zombie has exited, unless it has other threads" {
-  zombie = stat(12, "cat", 10, "Z")
-  expect parse_stat(zombie, 4) is none
-  expect parse_stat(zombie.replace(" 20 0 1 ", " 20 0 2 "), 4) is not none
+  spawn(10, "sh", 1)
+  spawn(12, "cat", 10, "Z")
+  expect sampled() == "sh:0"
+  io.save("/proc/12/stat", stat(12, "cat", 10, "Z").replace(" 20 0 1 ", " 20 0 2 "))
+  expect sampled() == "sh:0 cat:0"
 }
 
 test "the family is listed by generation and age, without strangers or the sampler" {

@@ -10,11 +10,13 @@ pub data Process {
   started: Size,
   parent: Size,  // the parent's position in the reading, or 0 for the shell itself
   name: Text,
-  cpu_ms: Size,  // all the processor time that it has used
+  cpu_ms: Size,         // all the processor time that it has used
+  waited_ms: Size = 0,  // that of the children it has waited for, with their own `waited_ms`
   memory_kib: Size,
   is_stopped: Bool = false,
   reads: List<Size> = [],  // the inode numbers of the pipes that it has open
   writes: List<Size> = [],
+  zombies: List<Identity> = [],  // children that have exited, whose time is yet to be waited for
 }
 
 pub fn Process.identity(self) -> Identity { Identity { pid: @pid, started: @started } }

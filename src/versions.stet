@@ -12,3 +12,6 @@ pub fn keeps_twins_apart(version: Version) -> Bool { version >= 2 }
 
 // Until version 3, a child kept its phrase when its parent took a new one, or when it was adopted.
 pub fn follows_parents(version: Version) -> Bool { version >= 3 }
+
+// Until version 3, nothing was heard of the time that a child used outside its readings.
+pub fn hears_waited_time(version: Version) -> Bool { version >= 3 }

@@ -102,6 +102,21 @@ def a_pipeline_takes_turns_and_ends_with_the_shell():
         assert turns in ([{0}, {1}], [{1}, {0}]), turns
 
 
+def a_loop_of_brief_commands_is_heard_through_its_shell():
+    with performing("loop") as show:
+        show.type("while [ $SECONDS -lt 100 ]; do sha256sum $BASH > /dev/null; done")
+
+        # The loop may not get a whole core here, so src/main.tests has the exact numbers.
+        def has_busy_bar():
+            bars = [step // 16 for step, _ in show.notes("bash")]
+            return any(bars.count(bar) >= 10 for bar in bars)
+
+        show.wait_for("a busy bar", has_busy_bar)
+        assert show.latest()[0]["waited_ms"] > show.latest()[0]["cpu_ms"]
+        os.killpg(show.shell.pid, signal.SIGKILL)
+        show.check_ending(0)
+
+
 def memory_and_stops_are_heard():
     with performing("memory") as show:
         show.type("dd if=/dev/zero bs=200M count=1 2> /dev/null | sleep 100 &")
@@ -208,6 +223,7 @@ def a_crowd_that_keeps_vanishing_is_folded():
 signal.signal(signal.SIGINT, signal.SIG_DFL)
 
 a_pipeline_takes_turns_and_ends_with_the_shell()
+a_loop_of_brief_commands_is_heard_through_its_shell()
 memory_and_stops_are_heard()
 a_program_that_outlives_its_main_thread_is_still_heard_in_full()
 a_second_ctrl_c_waits_for_the_endings()
