@@ -24,7 +24,7 @@ class Show:
         with open(self.score, "w") as score:
             self.player = subprocess.Popen(
                 [*launcher, PROGRAM, "play", str(self.shell.pid), self.take,
-                 f"--voices={voices}", f"--tempo={tempo}"], stdout=score)
+                 f"--voices={voices}", f"--tempo={tempo}"], stdout=score, preexec_fn=os.setpgrp)
         self.wait_for("the first note", self.notes)
 
     def type(self, command):
@@ -209,6 +209,39 @@ def a_suspended_player_comes_back_on_the_beat():
         show.check_ending(-signal.SIGHUP)
 
 
+def is_stopped(process):
+    with open(f"/proc/{process.pid}/stat") as stat:
+        return ") T " in stat.read()
+
+
+def suspend_and_continue(show):
+    count = len(show.notes("yes"))
+    show.wait_for("busy voices", lambda: len(show.notes("yes")) > count + 12)
+    show.player.send_signal(signal.SIGTSTP)
+    show.wait_for("it to stop", lambda: is_stopped(show.player))
+    assert len(whole_lines(show.score)) == 2 * len(show.notes()), "notes are still sounding"
+    time.sleep(0.3)
+    assert is_stopped(show.player)
+    show.player.send_signal(signal.SIGCONT)
+
+
+def ctrl_z_ends_the_notes_of_a_performance_and_of_its_replay():
+    with performing("ctrl-z") as show:
+        show.type("for i in 1 2 3; do yes > /dev/null & done")
+        for _ in range(3):
+            suspend_and_continue(show)
+        os.killpg(show.shell.pid, signal.SIGKILL)
+        show.check_ending(0)
+
+        performed = show.notes()
+        with open(show.score, "w") as score:
+            show.player = subprocess.Popen(
+                [PROGRAM, "replay", show.take], stdout=score, preexec_fn=os.setpgrp)
+        suspend_and_continue(show)
+        assert show.player.wait(30) == 0
+        assert show.notes() == performed and len(whole_lines(show.score)) == 2 * len(performed)
+
+
 def a_crowd_that_keeps_vanishing_is_folded():
     with performing("crowd", voices=4) as show:
         show.type("for i in $(seq 500); do sleep 100 & done")
@@ -219,8 +252,9 @@ def a_crowd_that_keeps_vanishing_is_folded():
         show.check_ending(0)
 
 
-# The players inherit this, even if the tests were started in the background.
+# The players inherit these, even if the tests were started in the background.
 signal.signal(signal.SIGINT, signal.SIG_DFL)
+signal.signal(signal.SIGTSTP, signal.SIG_DFL)
 
 a_pipeline_takes_turns_and_ends_with_the_shell()
 a_loop_of_brief_commands_is_heard_through_its_shell()
@@ -231,4 +265,5 @@ other_fatal_signals_end_the_notes()
 signals_that_were_ignored_at_the_start_stay_ignored()
 a_signal_ends_it_even_if_the_synthesizer_has_stopped_reading()
 a_suspended_player_comes_back_on_the_beat()
+ctrl_z_ends_the_notes_of_a_performance_and_of_its_replay()
 a_crowd_that_keeps_vanishing_is_folded()
