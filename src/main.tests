@@ -9,6 +9,7 @@ import unix { SignalKind }
 import ./readings { Process, Reading, ReadingStep }
 import ./recording { encode_reading, encode_settings }
 import ./samples { c_major, process, reading, stat, with_times }
+import ./versions { Version }
 
 fn with_tool(scene: fn()) { scenarios.run(main, autostart: false, scene) }
 
@@ -678,6 +679,109 @@ test "wherever a replay is held up, each note keeps its place in the beat" (
       late_ms = start.heard_ms - start.due_ms + slack_ms
       expect 0 <= late_ms and late_ms % 200 <= 2 * slack_ms
     }
+  })
+}
+
+// Sends Ctrl-Z, and continues the player `pause_ms` after it has to have stopped. A step is 50 ms.
+// Returns the lines that came meanwhile.
+fn Listener.suspend(edit self, pause_ms: Int) -> List<Arrival> {
+  (sent_ms, earlier) = (@now_ms(), @player.stdout().lines().size)
+  @player.signal(:tstp)
+  @listen_until(sent_ms + 100 + slack_ms)
+  score = @player.stdout()
+  expect_every_note_ends(score)
+  @listen_until(@now_ms() + pause_ms + 1)
+  expect @player.stdout() == score and @player.exit_code() is none
+  @player.signal(:cont)
+  for arrival in @arrivals[earlier..] { expect (arrival.heard_ms + slack_ms) % 50 <= 2 * slack_ms }
+  copy @arrivals[earlier..]
+}
+
+test "whenever Ctrl-Z comes, a performance falls silent, goes on, and replays exactly" (
+  suspensions: [(u8, u8); 2],
+) with scenarios {
+  set_time_limit(120s)
+  with_tool(() => {
+    var live = start_listening("play 7000 take --tempo 300"), continued = List<Int>()
+    for (delay_ms, pause_ms) in suspensions {
+      live.listen_until(live.now_ms() + delay_ms)
+      _ = live.suspend(pause_ms)
+      continued.push(live.now_ms())
+    }
+
+    continued_ms = live.now_ms()
+    live.listen_until(continued_ms + 120)
+    live.interrupt()
+    expect live.starts().any(start => start.due_ms >= continued_ms)
+    expect live.arrivals.map(arrival => arrival.due_ms).is_sorted()
+    for start in live.starts() {
+      // Only a step that it wakes up to may be late.
+      is_waking = continued.any(ms => (start.heard_ms - ms).abs() <= slack_ms)
+      expect -slack_ms <= start.heard_ms - start.due_ms <= slack_ms + if is_waking { 25 } else { 0 }
+    }
+
+    var again = start_listening("replay take")
+    again.listen_until(continued_ms + 200)
+    expect again.player.stdout() == live.player.stdout()
+    again.expect_late_by_at_most(slack_ms)
+  })
+}
+
+test "whenever Ctrl-Z comes, a replay ends its notes early, and changes no other line" (
+  version: Version,
+  delay_ms: u8,
+  pauses_ms: [u8; 2],
+) with scenarios {
+  set_time_limit(120s)
+  with_tool(() => {
+    write_file(
+      "take",
+      quick_take([0, 1, 2, 8, 9, 30]).replace(`"version":3`, "\"version\":{version}"),
+    )
+    var expected = run_command("replay take --fast").stdout.lines().map(line => copy line)
+    var listener = start_listening("replay take")
+    listener.listen_until(delay_ms)
+    for pause_ms in pauses_ms {
+      for arrival in listener.suspend(pause_ms) {
+        expect (arrival.heard_ms - arrival.due_ms + slack_ms) % 200 <= 2 * slack_ms
+
+        // It takes the place of the same event, which may have been due later.
+        at = listener.arrivals.find(arrival) else panic("it never came")
+        later = expected[at..].find_where(line => line.cut(' ').1 == arrival.line.cut(' ').1)
+        expect ms_of(expected.remove(at + (later else panic("it's not in the score"))))
+          >= arrival.due_ms
+        expected.insert(at, arrival.line)
+      }
+    }
+
+    listener.listen_until(2400)
+    expect listener.player.exit_code() == 0
+      and listener.player.stdout() == expected.join("\n") + "\n"
+    expect expected.map(line => ms_of(line)).is_sorted()
+    for start in listener.starts() {
+      late_ms = start.heard_ms - start.due_ms + slack_ms
+      expect 0 <= late_ms and late_ms % 200 <= 25 + 2 * slack_ms
+    }
+  })
+}
+
+test "Ctrl-Z ends a performance's notes, whichever file has stalled and whenever" (
+  stall_ms: u8,
+  signal_ms: u8,
+  is_killed: Bool,
+) with scenarios {
+  set_time_limit(120s)
+  path = each("take", "/proc/7000/stat")
+  with_tool(() => {
+    var listener = start_listening("play 7000 take --tempo 300")
+    listener.listen_until(stall_ms)
+    set_disk_fault(:stalled(path))
+    listener.listen_until(listener.now_ms() + signal_ms)
+    _ = listener.suspend(50)
+    if is_killed { listener.player.signal(:int) }
+    set_disk_fault(:ok)
+    listener.listen_until(listener.now_ms() + 600)
+    listener.interrupt()
   })
 }
 
