@@ -16,8 +16,6 @@
   means following links out of /proc, so treeplay would have to be allowed to read anything.
 - **Is a process stopped while a debugger holds it?** Here it plays on, as if idle. The alternative
   would also make a program under strace cut in and out.
-- **Should Ctrl-Z on treeplay end its notes first?** Here they ring until it's continued. Ending them
-  would take a pause in the recording, so that a replay matched.
 - **How late may a note be?** If Linux wakes treeplay late, a step is played up to half a step late,
   which is 375 ms at the slowest tempo. A tighter limit would drop more notes on a busy machine.
 
@@ -28,9 +26,11 @@
 3. Every note starts and ends on the beat's grid, however long we play.
 4. We never hear more voices than we asked for, and a process with no voice is heard through its
    nearest sounding ancestor.
-5. A replay gives exactly the score that we performed, every time.
+5. A replay that's left to run gives exactly the score that we performed, whichever version recorded
+   it.
 6. A child's phrase is always recognizably its parent's, and never just the same.
 7. An earlier recording is never overwritten.
+8. No note is left sounding while Ctrl-Z has treeplay stopped, and no note ends twice.
 
 ## Other rules
 - A voice plays one note at a time. A note rings until that voice's next, for a beat at most, even
@@ -60,6 +60,14 @@
 - treeplay leaves itself out of the family.
 - After a signal, treeplay ends by that signal, or by the first of several. If SIGINT, SIGQUIT,
   SIGHUP, SIGTERM or SIGXCPU was ignored when it started, as under `nohup`, that stays ignored.
+- Ctrl-Z (SIGTSTP) ends every note on a step, within two steps, and then treeplay stops. That holds
+  while the disk or /proc is stalled too. Once continued, it goes on, on the beat.
+- In `play`, those endings show the step after the last reading, and its recording replays them. A
+  reading that the disk was holding up is dropped.
+- A `replay` that's itself suspended ends its notes early, showing that step's time, and doesn't end
+  them again. Its other lines are unchanged. With `--fast` it stops at once, and no line changes.
+- If SIGCONT comes before treeplay has stopped, it doesn't stop. Two Ctrl-Zs stop it once. If SIGTSTP
+  was ignored when it started, that stays ignored.
 - Events are in order of time, and at any one time the endings come first.
 - The last notes end one step after the last reading.
 - A recording holds the name, pid and use of resources of every process in the family, but no

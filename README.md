@@ -17,6 +17,10 @@ To perform, run `echo $$` in the shell that you'll type in. In another terminal,
 `treeplay play`, and pipe its output to your synthesizer. It plays until that shell exits or you
 press Ctrl-C. It won't overwrite a file. Without `--fast`, a replay is printed in time.
 
+Ctrl-Z ends the notes of a performance or a timed replay, and then suspends it. After `fg` it goes
+on, on the beat. For that, treeplay may send signals. The only one that it sends is SIGSTOP, to
+itself.
+
 | Option of `play` | Values | Default |
 |-|-|-|
 | `--tempo` | 20 to 300 beats a minute | 120 |
@@ -73,8 +77,11 @@ hour for each process, at the default tempo.
   program, however often that's sent. It can't after SIGKILL, SIGSTKFLT, signals 32 and 33, or a
   signal for a crash (SIGABRT, SIGBUS, SIGFPE, SIGILL, SIGSEGV, SIGSYS or SIGTRAP). Nor can it if the
   synthesizer has stopped reading. Whatever it's stuck on, it exits 5 seconds after the signal.
-- If you suspend treeplay itself, its notes ring until it's continued. A step that it was in the
-  middle of printing comes out then, even off the beat.
+- SIGSTOP can't be caught, and nor can SIGTTIN or SIGTTOU here, so after those the notes ring until
+  treeplay is continued. A step that it was in the middle of printing comes out then, even off the
+  beat.
+- A terminal sends Ctrl-Z to the whole pipeline, so a synthesizer that's in it only reads the endings
+  if it keeps running. If its pipe is full, treeplay doesn't stop until they've been printed.
 - Notes also ring while the disk or /proc is stalled, but a signal still ends them. If a write is
   stuck a second after that, treeplay says so, and the recording may have one unplayed reading.
 - The readings don't say who waited for a process that has left the family. treeplay takes it to be

@@ -122,6 +122,22 @@ pub fn Band.rest(edit self) -> List<Event> uses nothing {
   events
 }
 
+// Ends every note for a pause, at the first step that's still to be played. Version 1 doesn't play
+// the steps between its readings, so there it's at `now`.
+pub fn Band.pause(edit self, now: Step) -> List<Event> uses nothing {
+  require now >= @next_step
+  claim @keys.score == old @keys.score + result and @keys.settings == old @keys.settings
+  claim @next_step == old @next_step
+  claim every event in result {
+    is_playable(@keys.settings, if @version == 1 { now } else { @next_step }, event)
+      and event.starts is none
+  }
+
+  claim every voice: Int { after_hearing(@keys.score, voice) == :silent }
+
+  @keys.finish(if versions.ends_notes_between_readings(@version) { @next_step } else { now })
+}
+
 // Ends the performance, at the step after its last reading.
 pub fn Band.finish(edit self) -> List<Event> uses nothing {
   claim @keys.score == old @keys.score + result and @keys.settings == old @keys.settings

@@ -8,18 +8,19 @@ import ./procfs { Sampler }
 import ./readings { Reading }
 import ./recording
 import ./stage { Stage }
+import ./suspension
 import ./versions
 
 // Plays until the shell exits or a signal arrives.
 pub fn play(shell_pid: Int, path: Path, settings: Settings) {
   sampler = Sampler.new(shell_pid)
   file = io.create_new(path, none)
-  add_line(file, recording.encode_settings(settings))
+  _ = add_line(file, recording.encode_settings(settings))
   if not sampler.sees_pipes() {
     io.print_error("treeplay: pipes won't answer, since seeing them takes Linux 5.14 or later")
   }
 
-  lookout.with_thread(() => record(sampler, file, path, settings))
+  suspension.deferring(() => lookout.with_thread(() => record(sampler, file, path, settings)))
 }
 
 fn record(sampler: Sampler, file: io.File, path: Path, settings: Settings) {
@@ -38,15 +39,19 @@ fn record(sampler: Sampler, file: io.File, path: Path, settings: Settings) {
       step = on_stage.upcoming_step()
       on_stage.wait_for(step)
       if not on_stage.has_missed(step) {
-        reading = Reading { step, processes }
-        save(file, reading)
-
-        // The disk may have stalled, and what's been saved has to be played, even after a signal.
-        tasks.uncanceled(forever, () => on_stage.wait_if_missed(step))
-        on_stage.play(reading)
+        reading = Reading { step, follows_pause: on_stage.has_paused, processes }
+        line_start = on_stage.attend(() => save(file, reading))
+        if on_stage.has_paused == reading.follows_pause {
+          // The disk may have stalled, and what's been saved has to be played, even after a signal.
+          tasks.uncanceled(forever, () => on_stage.wait_if_missed(step))
+          on_stage.play(reading)
+        } else {
+          // Ctrl-Z came while the disk was stalled, and this line doesn't say so. The next will.
+          change_file(() => file.resize(line_start))
+        }
       }
 
-      sample = lookout.sample(sampler)
+      sample = on_stage.attend(() => lookout.sample(sampler))
     }
   }) catch e {
     if e is not (stage.Interrupted(_) | io.Error(io.Error { reason: :canceled, .. })) {
@@ -66,7 +71,7 @@ fn sync(file: io.File, path: Path) {
   })
 }
 
-fn save(file: io.File, reading: Reading) {
+fn save(file: io.File, reading: Reading) -> Size {
   claim if succeeds { io.File.write_at returned _ }
 
   add_line(file, recording.encode_reading(reading))
@@ -75,25 +80,28 @@ fn save(file: io.File, reading: Reading) {
 // How long a write may hold up the notes' endings, after a signal.
 const write_grace = 1s
 
-fn add_line(file: io.File, line: Str) {
+// Returns where in the file the line starts.
+fn add_line(file: io.File, line: Str) -> Size {
   end = cores.without_blocking(() => file.size()) catch cores.Interrupted(_) {
     fail stage.Interrupted {}
   }
 
-  write_line(file, end, line) catch cores.Interrupted(_) {
-    // That write may or may not land. The same bytes in the same place settle it.
-    tasks.uncanceled(write_grace, () => write_line(file, end, line)) catch cores.Interrupted(_) {
+  change_file(() => {
+    file.write_at(end, "{line}\n") catch e {
+      file.resize(end) catch _ {}  // If part of the line stays, a replay reports it.
+      fail e
+    }
+  })
+
+  end
+}
+
+fn change_file(change: concurrent fn() fails io.Error) {
+  cores.without_blocking(change) catch cores.Interrupted(_) {
+    // That change may or may not land. Making the same one again settles it.
+    tasks.uncanceled(write_grace, () => cores.without_blocking(change)) catch cores.Interrupted(_) {
       io.print_error("treeplay: the disk has stalled, so the recording may not end as was played")
       fail stage.Interrupted {}
     }
   }
-}
-
-fn write_line(file: io.File, at: Size, line: Str) {
-  cores.without_blocking(() => {
-    file.write_at(at, "{line}\n") catch e {
-      file.resize(at) catch _ {}  // If part of the line stays, a replay reports it.
-      fail e
-    }
-  })
 }

@@ -2,7 +2,7 @@
 import error
 import exec { Exec }
 import io
-import unix { Machine }
+import unix { Machine, SignalKind }
 import ./readings { Identity, Process, Tree }
 
 pub data NoSuchProcess { pid: Int }
@@ -163,6 +163,15 @@ fn field(fields: [[u8]], number: u8) -> Size {
 
 fn size(number: Int?) -> Size { Size.of(number else fail bad_stat()) else fail bad_stat() }
 fn bad_stat() -> error.Error { error.other("a process's stat file isn't in Linux's format") }
+
+// Whether this program ignores a signal, as it may have been told to when it started.
+pub fn is_ignoring(signal: SignalKind) -> Bool {
+  require signal.number <= 31
+
+  stat = unless_hidden("/proc/self", () => io.read("/proc/self/stat")) else return false
+  (_, some(tail)) = stat.cut_last(')') else fail bad_stat()
+  ((field(tail.words().list(), 33) >> (signal.number - 1)) & 1) == 1
+}
 
 type Access = read | write | other
 data Descriptor { mount: Int, inode: Size, access: Access }

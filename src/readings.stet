@@ -36,5 +36,6 @@ pub fn parent_of(processes: Tree, at: Size) -> Identity? {
 // There's always a step after a reading's, at which its notes can end.
 pub type ReadingStep = Step where it < music.last_step
 
-pub data Reading { step: ReadingStep, processes: Tree }
+// If it `follows_pause`, Ctrl-Z ended every note at the step after the reading before.
+pub data Reading { step: ReadingStep, follows_pause: Bool = false, processes: Tree }
 pub Reading is Json { is_saved = true }

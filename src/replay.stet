@@ -1,19 +1,30 @@
 // Plays a recording again.
 import io
-import ./recording
+import ./recording { Header }
 import ./stage { Pace }
+import ./suspension
 
 pub data Damaged { line_number: Int, problem: LogLine }
 
 // If a line is damaged, as the last may be after a crash, this plays those before it and then
 // fails.
 pub fn replay(path: Path, pace: Pace) {
-  var reader = io.reader(path), line_number = 1
-  first = reader.read_line() else fail Damaged { line_number, problem: "the file is empty" }
-  header = recording.decode_header(first) catch e { fail Damaged { line_number, problem: "{e}" } }
+  var reader = io.reader(path)
+  first = reader.read_line() else fail Damaged { line_number: 1, problem: "the file is empty" }
+  header = recording.decode_header(first) catch e {
+    fail Damaged { line_number: 1, problem: "{e}" }
+  }
 
+  match pace {
+    :in_time => suspension.deferring(() => play_readings(edit reader, header, pace))
+    :at_once => play_readings(edit reader, header, pace)
+  }
+}
+
+fn play_readings(edit reader: io.Reader, header: Header, pace: Pace) {
+  var line_number = 1
   stage.perform(header.settings, header.version, pace, (edit on_stage) => {
-    while reader.read_line() is some(line) {
+    while on_stage.attend(() => reader.read_line()) is some(line) {
       line_number += 1
       reading = recording.decode_reading(line) catch e {
         fail Damaged { line_number, problem: "{e}" }
@@ -21,6 +32,11 @@ pub fn replay(path: Path, pace: Pace) {
 
       if reading.step < on_stage.next_step() {
         fail Damaged { line_number, problem: "its step isn't after the one before" }
+      }
+
+      if reading.follows_pause {
+        on_stage.wait_or_postpone(on_stage.next_step())
+        on_stage.pause(on_stage.next_step())
       }
 
       on_stage.rest_until(reading.step)

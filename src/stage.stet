@@ -3,9 +3,10 @@
 import io
 import tasks
 import ./band { Band }
-import ./keyboard { Event }
+import ./keyboard { Event, after_hearing }
 import ./music { Settings, Step }
 import ./readings { Reading, ReadingStep }
+import ./suspension
 import ./versions { Version }
 
 pub type Pace = in_time | at_once
@@ -13,7 +14,13 @@ pub type Pace = in_time | at_once
 // The performance was told to end, by a signal.
 pub data Interrupted {}
 
-pub type Stage { band: Band, pace: Pace, began: MonotonicTime }
+pub type Stage {
+  band: Band,
+  pace: Pace,
+  began: MonotonicTime,
+  pub readonly has_paused: Bool = false,  // since the last reading was played
+  failure: io.Error? = none,              // on its way from the task that `attend` starts
+}
 
 // Runs a performance, and then ends the notes that are still sounding, even if `show` failed.
 pub fn perform<E>(
@@ -66,7 +73,64 @@ pub fn Stage.upcoming_step(self) -> ReadingStep {
   if step == @next_step() { step } else { step + step % 2 }
 }
 
-pub fn Stage.wait_for(self, step: Step) {
+// Waits for a step, and meanwhile stops at Ctrl-Z.
+pub fn Stage.wait_for(edit self, step: Step) {
+  claim @next_step() == old @next_step()
+
+  while @pace is :in_time and suspension.is_asked_within(max(@time_until(step), 0s)) {
+    ahead = @step_ahead()
+    if ahead > step { break }  // It's left for the next wait.
+    @suspend(ahead)
+  }
+
+  @sleep_until(step)
+}
+
+// Runs `work`, which may stall, and meanwhile stops at Ctrl-Z.
+pub fn Stage.attend<R: Owned, E>(edit self, work: fn() -> R fails E | io.Error) -> R {
+  claim @next_step() == old @next_step()
+
+  if @pace is :at_once { return work() }
+  outcome = tasks.cancel_when_with(edit self, work, (edit stage) => {
+    while suspension.is_asked_within(forever) {
+      stage.suspend(stage.next_step()) catch e { stage.failure = e }
+    }
+  })
+
+  if @failure.take() is some(e) { fail e }
+  outcome
+}
+
+// Ends the notes at the next sixteenth note, and stops until the program is continued.
+fn Stage.suspend(edit self, step: Step) {
+  require step >= @next_step()
+  claim before suspension.stop_if_asked(_) { Stage.pause returned _ }
+
+  // A replay that has been put off may be up to a beat from its next step.
+  var wait = @time_until(@step_ahead())
+  step_length = 1m / (@band.keys.settings.tempo * music.steps_per_beat)
+  while wait > step_length { wait -= step_length }
+
+  if tasks.sleep(max(wait, 0s)) is :woke and suspension.is_asked() {
+    @pause(step)
+    suspension.stop_if_asked(@band.keys)
+  }
+}
+
+pub fn Stage.pause(edit self, step: Step) {
+  require step >= @next_step()
+  claim @next_step() == old @next_step()
+  claim every voice: Int { after_hearing(@band.keys.score, voice) == :silent }
+  claim if succeeds {
+    after Band.pause returned endings { Stage.print(events: endings) returned _ }
+  }
+
+  events = @band.pause(step)
+  @has_paused = true
+  tasks.uncanceled(forever, () => @print(events))
+}
+
+fn Stage.sleep_until(self, step: Step) {
   if @pace is :at_once { return }
   if tasks.sleep(max(@time_until(step), 0s)) is not :woke { fail Interrupted {} }
 }
@@ -74,7 +138,7 @@ pub fn Stage.wait_for(self, step: Step) {
 // Events that can't be skipped wait for a later step if they've missed their own, to stay on the
 // beat.
 pub fn Stage.wait_if_missed(self, step: Step) {
-  if @has_missed(step) { @wait_for(@step_ahead()) }
+  if @has_missed(step) { @sleep_until(@step_ahead()) }
 }
 
 // A replay can't skip a step. If it misses one, all that's left is put off by whole beats.
@@ -106,6 +170,7 @@ pub fn Stage.play(edit self, reading: Reading) {
   claim after Band.play returned played { Stage.print(events: played) called }
 
   events = @band.play(reading)
+  @has_paused = false
   tasks.uncanceled(forever, () => @print(events))
 }
 
@@ -117,10 +182,12 @@ fn Stage.close(edit self) {
 
   events = @band.finish()
   tasks.uncanceled(forever, () => {
-    @wait_for(@next_step())
+    @sleep_until(@next_step())
     @wait_if_missed(@next_step())
     @print(events)
   })
+
+  suspension.stop_if_asked(@band.keys)
 }
 
 fn Stage.print(self, events: [Event]) {
