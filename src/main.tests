@@ -785,6 +785,53 @@ test "Ctrl-Z ends a performance's notes, whichever file has stalled and whenever
   })
 }
 
+test "a player that's continued before it has stopped doesn't stop" with scenarios {
+  with_tool(() => {
+    write_file("take", short_take())
+    player = start_command("replay take")
+    wait(300ms)
+    player.signal(:tstp)
+    wait(each(0ms, 20ms))
+    player.signal(:cont)
+    expect player.wait_for_exit(2s) == 0 and player.stdout() == short_score
+  })
+}
+
+test "two Ctrl-Zs stop a performance once, even if its shell has just exited" with scenarios {
+  has_exited = each(false, true)
+  with_tool(() => {
+    player = start_playing()
+    if has_exited {
+      remove_file("/proc/7000/stat")
+      wait(125ms)
+    }
+
+    player.signal(:tstp)
+    wait(10ms)
+    player.signal(:tstp)
+    wait(250ms)
+    if not has_exited { remove_file("/proc/7000/stat") }
+    expect player.wait_for_exit(1s) is none
+    expect_every_note_ends(player.stdout())
+    player.signal(:cont)
+    expect player.wait_for_exit(1s) == 0
+    expect_faithful_replay(player)
+  })
+}
+
+test "a performance that's killed while Ctrl-Z has it stopped replays exactly" with scenarios {
+  signal = each(SignalKind.term, :kill)
+  with_tool(() => {
+    player = start_playing()
+    player.signal(:tstp)
+    wait(1s)
+    player.signal(signal)
+    player.signal(:cont)
+    expect player.wait_for_exit(1s) == 128 + signal.number
+    expect_faithful_replay(player)
+  })
+}
+
 test "a full disk ends a performance's notes, and what was played replays" with scenarios {
   with_tool(() => {
     player = start_playing()

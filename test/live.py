@@ -172,9 +172,10 @@ def other_fatal_signals_end_the_notes():
 
 
 def signals_that_were_ignored_at_the_start_stay_ignored():
-    with performing("nohup", launcher=["sh", "-c", 'trap "" INT HUP; exec "$@"', "sh"]) as show:
+    with performing("nohup", launcher=["sh", "-c", 'trap "" INT HUP TSTP; exec "$@"', "sh"]) as show:
         show.player.send_signal(signal.SIGINT)
         show.player.send_signal(signal.SIGHUP)
+        show.player.send_signal(signal.SIGTSTP)
         show.wait_for("more notes", lambda: len(show.notes()) > 2)
         show.type("exit")
         show.check_ending(0)
@@ -242,6 +243,25 @@ def ctrl_z_ends_the_notes_of_a_performance_and_of_its_replay():
         assert show.notes() == performed and len(whole_lines(show.score)) == 2 * len(performed)
 
 
+def ctrl_z_stops_a_replay_that_is_waiting_for_its_recording():
+    with performing("piped") as show:
+        show.type("exit")
+        show.check_ending(0)
+        for options, lines_when_stopped in (([], 2), (["--fast"], 1)):
+            with open(show.score, "w") as score:
+                show.player = subprocess.Popen(
+                    [PROGRAM, "replay", "/dev/stdin", *options],
+                    stdin=subprocess.PIPE, stdout=score, text=True, preexec_fn=os.setpgrp)
+            print(*whole_lines(show.take)[:2], sep="\n", file=show.player.stdin, flush=True)
+            show.wait_for("the first note", show.notes)
+            show.player.send_signal(signal.SIGTSTP)
+            show.wait_for("it to stop", lambda: is_stopped(show.player))
+            assert len(whole_lines(show.score)) == lines_when_stopped
+            show.player.send_signal(signal.SIGCONT)
+            show.player.stdin.close()
+            assert show.player.wait(30) == 0 and len(whole_lines(show.score)) == 2
+
+
 def a_crowd_that_keeps_vanishing_is_folded():
     with performing("crowd", voices=4) as show:
         show.type("for i in $(seq 500); do sleep 100 & done")
@@ -266,4 +286,5 @@ signals_that_were_ignored_at_the_start_stay_ignored()
 a_signal_ends_it_even_if_the_synthesizer_has_stopped_reading()
 a_suspended_player_comes_back_on_the_beat()
 ctrl_z_ends_the_notes_of_a_performance_and_of_its_replay()
+ctrl_z_stops_a_replay_that_is_waiting_for_its_recording()
 a_crowd_that_keeps_vanishing_is_folded()
