@@ -375,6 +375,21 @@ test "a child that's waited for in the middle of a sample isn't heard again" wit
   })
 }
 
+test "a process keeps its voice in every state but stopped, even if a debugger holds it"
+    with scenarios {
+  state = each("t", "T", "R", "D", "I")
+  with_tool(() => {
+    player = start_playing()
+    write_file("/proc/7001/stat", stat(7001, "yes", 7000, state))
+    wait(3s)
+    player.signal(:int)
+    expect player.wait_for_exit(1s) == 130
+    notes =
+      player.stdout().lines().count(line => line.ends_with(" yes") and ms_of(line) / 2000 == 1)
+    expect notes == if state == "T" { 0 } else { 3 }
+  })
+}
+
 // The claims take the order of the keys on trust. The shell's first note is the key's own.
 test "each key that can be asked for is the one that's heard" with scenarios {
   names = ["c", "c-sharp", "d", "e-flat", "e", "f", "f-sharp", "g", "a-flat", "a", "b-flat", "b"]

@@ -1,5 +1,6 @@
 import system { FakeDisk }
 import ./family { Family }
+import ./lookout
 import ./music { Settings }
 import ./readings { Reading }
 import ./samples { c_major, stat, with_times }
@@ -78,6 +79,15 @@ test "the shell is gone once it's a zombie, or its pid has been reused" {
   expect sampled() == "gone"
   spawn(10, "sh", 1, started: 2)
   expect sampled() == "gone"
+}
+
+// Outside `lookout.with_thread`, every thread is refused.
+test "a sample is taken even if there's no thread for it, until the shell exits" {
+  spawn(10, "sh", 1)
+  for pid in 20..50 { spawn(pid, "sleep", 10) }
+  expect lookout.sample(sampler)?.size == 31 and lookout.sample(sampler) == sampler.sample()
+  io.remove_tree("/proc/10")
+  expect lookout.sample(sampler) is none
 }
 
 fn open_descriptor(number: Int, flags: Str, mount: Int, inode: Int) {
