@@ -22,6 +22,21 @@ test "time isn't heard again if a parent was read just before it waited" {
   expect ledger.update([shell(2030)], 3) == [30]
 }
 
+test "what was heard of a grandchild is remembered, however its parent goes" {
+  var ledger = Ledger.new()
+  middle = child(2, 0)
+  _ = ledger.update([shell(0), middle, child(3, 0, parent: 1)], 3)
+  _ = ledger.update([shell(0), middle, child(3, 900, parent: 1)], 3)
+  between: Tree = match each("alive", "zombie", "gone") {
+    "alive" => [shell(0), middle]
+    "zombie" => [Process { ..shell(0), zombies: [middle.identity()] }]
+    else => [shell(0)]
+  }
+
+  expect ledger.update(between, 3).sum() == 0
+  expect ledger.update([shell(910)], 3) == [10]
+}
+
 test "a busy orphan hides its ancestor's brief commands for only two readings" {
   var ledger = Ledger.new()
   _ = ledger.update([shell(0), child(2, 0), child(3, 0, parent: 1)], 3)

@@ -350,19 +350,21 @@ test "a loop of brief commands sounds as busy as it is" with scenarios {
 }
 
 test "a child that's waited for in the middle of a sample isn't heard again" with scenarios {
-  (child, read_last) = each((6999, 7000), (7001, 7001))
+  (child, between) = each((6998, 6999), (7002, 7001))
   with_tool(() => {
     (shell, worker) = (stat(7000, "sh", 1), stat(child, "yes", 7000))
     write_file("/proc/7000/stat", with_times(shell, 0, 0))
+    write_file("/proc/{between}/stat", stat(between, "stranger", 1))
     write_file("/proc/{child}/stat", with_times(worker, 0, 0))
     player = start_command("play 7000 take")
     wait(500ms)
     write_file("/proc/{child}/stat", with_times(worker, 50, 0))
     wait(500ms)
-    set_disk_fault(:stalled("/proc/{read_last}/stat"))
+    set_disk_fault(:stalled("/proc/{between}/stat"))
     wait(200ms)
     main_host().edit_disk(disk => {
       disk.files.swap_remove("/proc/{child}/stat")
+      disk.folders.swap_remove("/proc/{child}")
       disk.files["/proc/7000/stat"] = with_times(shell, 0, 50).into_bytes()
     })
 
