@@ -90,6 +90,7 @@ pub fn Family.update(edit self, settings: Settings, reading: Reading) {
   unheard_ms = @ledger.update(processes, @version)
   known = Map.of(@members, member => (member.identity, member))
   var members = List<Member>(), next_twins = Map<(Size, Text), Size>()
+  members.reserve(processes.size)
   if versions.keeps_twins_apart(@version) {
     for at in 1..processes.size {
       process = processes[at]
@@ -120,13 +121,15 @@ pub fn Family.update(edit self, settings: Settings, reading: Reading) {
       }
     }
 
-    earlier = known.get(process.identity())
     parent = parent_of(processes, at)
     edit next_twin = next_twins.get_or_insert((process.parent, process.name), 0)
-    var twin = if at == 0 { 0 } else { next_twin }, kept_phrase: Phrase? = none
-    if earlier is some(member) and member.keeps_place(process.name, parent, @version) {
-      twin = member.twin
-      if not versions.follows_parents(@version) { kept_phrase = member.phrase }
+    var twin = if at == 0 { 0 } else { next_twin }, kept_phrase: Phrase? = none, load: Load = 0
+    if known.get(process.identity()) is some(member) {
+      load = member.load_after(unheard_ms[at], now_ms - @read_at_ms)
+      if member.keeps_place(process.name, parent, @version) {
+        twin = member.twin
+        if not versions.follows_parents(@version) { kept_phrase = member.phrase }
+      }
     }
 
     phrase = kept_phrase
@@ -137,12 +140,6 @@ pub fn Family.update(edit self, settings: Settings, reading: Reading) {
       }
 
     if at > 0 { next_twin = max(next_twin, twin_after(twin)) }
-    load = if earlier is some(member) {
-      member.load_after(unheard_ms[at], now_ms - @read_at_ms)
-    } else {
-      0
-    }
-
     members.push(Member {
       identity: process.identity(),
       parent,

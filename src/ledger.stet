@@ -26,6 +26,7 @@ pub fn Ledger.update(edit self, processes: Tree, version: Version) -> List<Size>
   known = Map.of(@accounts, account => (account.identity, account))
   departed = @heard_of_departed(processes)
   var accounts = List<Account>(), unheard = List<Size>()
+  accounts.reserve(processes.size)
   for at, process in processes {
     identity = process.identity()
     waited_ms = if versions.hears_waited_time(version) { process.waited_ms } else { 0 }
