@@ -1,23 +1,7 @@
 # Notes
 
 ## Open questions about the spec
-- **Should an old recording keep a fault that was performed?** In recordings of version 1, a note
-  rings through skipped steps, and so can last longer than a beat, and two siblings with one name
-  can share a phrase. The spec says that the same saved readings always give the same score, so
-  those still replay as they were performed. New recordings are version 3. Change an old one's first
-  line to `"version":3` to hear it by today's rules.
-- **Does the shell itself play?** The spec only names its descendants. Here it does, always, so that
-  its children have a phrase to inherit and every excess voice has a sounding ancestor.
-- **What does the synthesizer read?** The spec names no format. Here it's a line of text for each
-  event, with MIDI's numbers for pitch and velocity.
-- **Is an orphan still in the family?** Here it isn't. When its parent exits, Linux moves it out
-  from under the shell, and it falls silent. So `(program &)` isn't heard.
-- **Should a named pipe join processes?** Here only unnamed ones do. Telling a named pipe from a file
-  means following links out of /proc, so treeplay would have to be allowed to read anything.
-- **Is a process stopped while a debugger holds it?** Here it plays on, as if idle. The alternative
-  would also make a program under strace cut in and out.
-- **How late may a note be?** If Linux wakes treeplay late, a step is played up to half a step late,
-  which is 375 ms at the slowest tempo. A tighter limit would drop more notes on a busy machine.
+None.
 
 ## Rules that must always hold
 1. No note is left hanging. Every note that starts also ends, even if its process vanishes or the
@@ -33,6 +17,9 @@
 8. No note is left sounding while Ctrl-Z has treeplay stopped, and no note ends twice.
 
 ## Other rules
+- An old recording keeps its faults. In versions 1 and 2, a process's load leaves out the children
+  that it waited for, and a child keeps its phrase when its parent changes. In version 1, a note also
+  rings through skipped steps, and two siblings with one name can share a phrase.
 - A voice plays one note at a time. A note rings until that voice's next, for a beat at most, even
   if steps are skipped. The exception is a recording of version 1, as above. Live, an ending at a
   skipped step has its own time in the score, but is printed with the next step that's played.
@@ -40,9 +27,11 @@
   starts and exits between two readings isn't heard.
 - A process keeps its voice until it stops or exits. A free voice goes to the folded process that's
   fewest generations from the shell, and among those to the oldest.
-- The shell plays even while it's stopped. But no stopped process's load, memory or pipes count
+- The shell plays, even while it's stopped. But no stopped process's load, memory or pipes count
   toward any voice, not even the shell's own. A zombie counts as gone, but a process that has
   outlived its main thread plays like any other.
+- A process that a debugger holds isn't stopped, and keeps its voice.
+- An orphan leaves the family, unless a process in it adopts it. So `(program &)` isn't heard.
 - A process that changes its name, as by `exec`, gets a new phrase, unless it's the shell. At that
   reading its descendants take the phrases that they'd have if it had always had that name. They keep
   their voices and loads, and don't sound early.
@@ -52,13 +41,13 @@
 - When a process has waited for a child, whatever of that child's processor time hasn't been heard
   counts as the process's own. That includes what it used before it was first seen. Time that was
   heard isn't heard again, however long the child was a zombie.
-- A socket doesn't join processes. Nor does a pipe to a process outside the family, or to one whose
-  descriptors we aren't allowed to see.
+- A socket or a named pipe doesn't join processes. Nor does a pipe to a process outside the family,
+  or to one whose descriptors we aren't allowed to see.
 - A process that holds both ends of a pipe isn't joined by that pipe.
 - A voice that's joined to several answers just one of them. In a ring of an odd number of voices,
   two neighbors have to share their bars.
 - treeplay leaves itself out of the family.
-- After a signal, treeplay ends by that signal, or by the first of several. If SIGINT, SIGQUIT,
+- After a fatal signal, treeplay ends by that signal, or by the first of several. If SIGINT, SIGQUIT,
   SIGHUP, SIGTERM or SIGXCPU was ignored when it started, as under `nohup`, that stays ignored.
 - Ctrl-Z (SIGTSTP) ends every note on a step, within two steps, and then treeplay stops. That holds
   while the disk or /proc is stalled too. Once continued, it goes on, on the beat.

@@ -59,8 +59,10 @@ Time counts from the start of the performance. Voices are numbered from 1, which
 can be used as MIDI channels. Pitch and velocity are MIDI's, so 60 is middle C. In a name, `_`
 stands for a space or anything else that isn't visible ASCII.
 
-A recording is a line of JSON for the settings, and one for each reading. It grows by about 4 MB an
-hour for each process, at the default tempo.
+A recording is a line of JSON for the settings, and one for each reading. It grows by about 4.5 MB
+an hour for each process, at the default tempo. New recordings are version 3, and earlier ones replay
+as they were performed. Change an old one's first line to `"version":3` to hear it by today's rules,
+though it has no record of its brief commands' time.
 
 ## Limits
 
@@ -82,12 +84,15 @@ hour for each process, at the default tempo.
   beat.
 - A terminal sends Ctrl-Z to the whole pipeline, so a synthesizer that's in it only reads the endings
   if it keeps running. If its pipe is full, treeplay doesn't stop until they've been printed.
-- Notes also ring while the disk or /proc is stalled, but a signal still ends them. If a write is
-  stuck a second after that, treeplay says so, and the recording may have one unplayed reading.
+- Notes also ring while the disk or /proc is stalled, but Ctrl-Z or a fatal signal still ends them.
+  If a write is stuck a second after a fatal signal, treeplay says so, and the recording may have
+  one unplayed reading.
 - The readings don't say who waited for a process that has left the family. treeplay takes it to be
   its nearest ancestor that's left, by that reading or the next. If it wasn't, as with an orphan, that
   ancestor's brief commands may go unheard for those two readings.
 - A child's unheard time all arrives at one reading, where more than a core counts as one.
+- Twins are varied independently, so two can draw the same phrase by chance, as under one pair in
+  10,000 do.
 - Pipes are seen on Linux 5.14 or later.
 
 ## What's proved, and what's tested
@@ -96,14 +101,17 @@ These are proved of the events that are worked out from any readings:
 
 - A voice never starts a note over another, or ends one that isn't sounding. The step that closes a
   performance ends every note, and it's taken whether the performance succeeds or fails.
+- Every note has been ended whenever treeplay stops itself. That it does stop, and how soon, is only
+  tested.
 - A note has ended by the first reading in which its process is gone, even if the pid has been
   reused. So has that of a stopped process, unless it's the shell.
 - No note lasts more than a beat, however far apart the readings are. That leaves out recordings of
   version 1, which replay as they were performed (see NOTES.md).
 - Every note is in the chosen key and scale, and in one of the chosen number of voices. The tables
   of keys and scales are only tested.
-- Events are in order of time. A note starts at its reading's step, and ends on a step. A step's
-  time is within a millisecond of the exact one, however long the performance.
+- Events are in order of time, though that's only tested for a suspended replay of version 1. A note
+  starts at its reading's step, and ends on a step. A step's time is within a millisecond of the
+  exact one, however long the performance.
 - A note is played by the process that has its voice. Its octave is the one for the memory of just
   the running processes whose nearest sounding ancestor that is, counting itself.
 
@@ -112,26 +120,31 @@ These are proved of the parts that they name. How the parts are put together is 
 - No process has two voices, and no running process is folded while a voice is free. Each voice adds
   up the load and pipes of the same processes as its memory. How those become density, loudness and
   answers is only tested.
-- When a child is first seen, or changes its name, its phrase is its parent's with exactly three of
-  the sixteen notes moved. Varying a phrase moves none by more than two degrees. A process keeps its
-  phrase from one reading to the next, as long as it keeps its name.
+- At every reading, a child's phrase is the one that its parent has then, with exactly three of the
+  sixteen notes moved. Varying a phrase moves none by more than two degrees. A process keeps its
+  phrase from one reading to the next, as long as its name, its parent and that parent's phrase stay
+  the same. In versions 1 and 2, a child varies its parent's phrase when it's first seen or renamed,
+  and otherwise keeps its own.
 - The rules for density and register never give fewer notes for more load, or a higher octave for
   more memory.
 - `play` waits for a reading's own step before it saves it, and saves it before it plays it. That
   the wait takes the right time is only tested.
-- All the events of a step are handed over to be printed, as are the endings of a close that succeeds.
-  The printing itself is only tested.
+- All the events of a step are handed over to be printed, as are the endings of a pause or a close
+  that succeeds. The printing itself is only tested.
 - A reading's JSON reads back unchanged, as do the settings.
 
 The compiler checks that the code that turns readings into events can't use the clock, files or the
 system's random numbers. It also checks that the only way to open a file for writing is to create it
-under a free name, so no recording is overwritten.
+under a free name, so no recording is overwritten, and that only src/suspension.stet sends signals.
 
 Everything else is only tested:
 
 | What | Where |
 |-|-|
 | That each process plays the notes described above, twins differ and pipes answer | src/*.tests |
+| That processor time is heard once, by its process or by the one that waited for it | src/procfs.tests against a model, src/ledger.tests and src/main.tests |
+| That Ctrl-Z stops it within two steps, even in a stall, and changes only endings | src/main.tests, and test/live.py with real signals |
+| That samples go on without a thread | src/procfs.tests |
 | Reading /proc | src/procfs.tests, and test/live.py with real processes |
 | That every event is printed, in the right form | src/main.tests and test/live.py |
 | When each line is printed, also after a suspension or a stalled disk | src/main.tests, on a simulated clock |
