@@ -91,8 +91,7 @@ though it has no record of its brief commands' time.
   its nearest ancestor that's left, by that reading or the next. If it wasn't, as with an orphan, that
   ancestor's brief commands may go unheard for those two readings.
 - A child's unheard time all arrives at one reading, where more than a core counts as one.
-- Twins are varied independently, so two can draw the same phrase by chance, as under one pair in
-  10,000 do.
+- Twins are varied independently, so very rarely two draw the same phrase by chance.
 - Pipes are seen on Linux 5.14 or later.
 
 ## What's proved, and what's tested
@@ -101,8 +100,6 @@ These are proved of the events that are worked out from any readings:
 
 - A voice never starts a note over another, or ends one that isn't sounding. The step that closes a
   performance ends every note, and it's taken whether the performance succeeds or fails.
-- Every note has been ended whenever treeplay stops itself. That it does stop, and how soon, is only
-  tested.
 - A note has ended by the first reading in which its process is gone, even if the pid has been
   reused. So has that of a stopped process, unless it's the shell.
 - No note lasts more than a beat, however far apart the readings are. That leaves out recordings of
@@ -131,6 +128,8 @@ These are proved of the parts that they name. How the parts are put together is 
   the wait takes the right time is only tested.
 - All the events of a step are handed over to be printed, as are the endings of a pause or a close
   that succeeds. The printing itself is only tested.
+- The function that stops treeplay is only given a keyboard whose notes have all ended. That Ctrl-Z
+  does stop it, and how soon, is only tested.
 - A reading's JSON reads back unchanged, as do the settings.
 
 The compiler checks that the code that turns readings into events can't use the clock, files or the
