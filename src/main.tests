@@ -507,7 +507,12 @@ test "a signal ends the notes, whichever file has stalled and whenever" (
 data Arrival { line: Text, due_ms: Int, heard_ms: Int }
 
 // Notes when each of a player's lines arrives.
-type Listener { player: HostProcess, began_ms: Int, arrivals: List<Arrival> = [] }
+type Listener {
+  player: HostProcess,
+  began_ms: Int,
+  arrivals: List<Arrival> = [],
+  continued_ms: List<Int> = [],
+}
 
 const slack_ms = 2  // A sleep may last a millisecond too long, and so may the listener's.
 
@@ -699,6 +704,12 @@ test "wherever a replay is held up, each note keeps its place in the beat" (
   })
 }
 
+// Only a step that the player wakes up to may be late, by half of a step of 50 ms.
+fn Listener.allowance_ms(self, arrival: Arrival) -> Int {
+  is_waking = @continued_ms.any(ms => 0 <= arrival.heard_ms - ms <= slack_ms)
+  slack_ms + if is_waking { 25 } else { 0 }
+}
+
 // Sends Ctrl-Z, and continues the player `pause_ms` after it has to have stopped. A step is 50 ms.
 // Returns the lines that came meanwhile.
 fn Listener.suspend(edit self, pause_ms: Int) -> List<Arrival> {
@@ -710,7 +721,11 @@ fn Listener.suspend(edit self, pause_ms: Int) -> List<Arrival> {
   @listen_until(@now_ms() + pause_ms + 1)
   expect @player.stdout() == score and @player.exit_code() is none
   @player.signal(:cont)
-  for arrival in @arrivals[earlier..] { expect (arrival.heard_ms + slack_ms) % 50 <= 2 * slack_ms }
+  @continued_ms.push(@now_ms())
+  for arrival in @arrivals[earlier..] {
+    expect (arrival.heard_ms + slack_ms) % 50 <= slack_ms + @allowance_ms(arrival)
+  }
+
   copy @arrivals[earlier..]
 }
 
@@ -719,11 +734,10 @@ test "whenever Ctrl-Z comes, a performance falls silent, goes on, and replays ex
 ) with scenarios {
   set_time_limit(120s)
   with_tool(() => {
-    var live = start_listening("play 7000 take --tempo 300"), continued = List<Int>()
+    var live = start_listening("play 7000 take --tempo 300")
     for (delay_ms, pause_ms) in suspensions {
       live.listen_until(live.now_ms() + delay_ms)
       _ = live.suspend(pause_ms)
-      continued.push(live.now_ms())
     }
 
     continued_ms = live.now_ms()
@@ -732,9 +746,7 @@ test "whenever Ctrl-Z comes, a performance falls silent, goes on, and replays ex
     expect live.starts().any(start => start.due_ms >= continued_ms)
     expect live.arrivals.map(arrival => arrival.due_ms).is_sorted()
     for start in live.starts() {
-      // Only a step that it wakes up to may be late.
-      is_waking = continued.any(ms => (start.heard_ms - ms).abs() <= slack_ms)
-      expect -slack_ms <= start.heard_ms - start.due_ms <= slack_ms + if is_waking { 25 } else { 0 }
+      expect -slack_ms <= start.heard_ms - start.due_ms <= live.allowance_ms(start)
     }
 
     var again = start_listening("replay take")
@@ -760,7 +772,8 @@ test "whenever Ctrl-Z comes, a replay ends its notes early, and changes no other
     listener.listen_until(delay_ms)
     for pause_ms in pauses_ms {
       for arrival in listener.suspend(pause_ms) {
-        expect (arrival.heard_ms - arrival.due_ms + slack_ms) % 200 <= 2 * slack_ms
+        expect (arrival.heard_ms - arrival.due_ms + slack_ms) % 200
+          <= slack_ms + listener.allowance_ms(arrival)
 
         // It takes the place of the same event, which may have been due later.
         at = listener.arrivals.find(arrival) else panic("it never came")
@@ -777,7 +790,7 @@ test "whenever Ctrl-Z comes, a replay ends its notes early, and changes no other
     expect expected.map(line => ms_of(line)).is_sorted()
     for start in listener.starts() {
       late_ms = start.heard_ms - start.due_ms + slack_ms
-      expect 0 <= late_ms and late_ms % 200 <= 25 + 2 * slack_ms
+      expect 0 <= late_ms and late_ms % 200 <= slack_ms + listener.allowance_ms(start)
     }
   })
 }
