@@ -815,6 +815,21 @@ test "Ctrl-Z ends a performance's notes, whichever file has stalled and whenever
   })
 }
 
+test "a reading that the disk held up through Ctrl-Z isn't played late, even after a pause"
+    with scenarios {
+  with_tool(() => {
+    var listener = start_listening("play 7000 take --tempo 300")
+    if each(false, true) { _ = listener.suspend(50) }
+    set_disk_fault(:stalled("take"))
+    listener.listen_until(320)
+    _ = listener.suspend(50)
+    set_disk_fault(:ok)
+    listener.listen_until(1200)
+    listener.interrupt()
+    for start in listener.starts() { expect (start.heard_ms - start.due_ms).abs() <= slack_ms }
+  })
+}
+
 test "a player that's continued before it has stopped doesn't stop" with scenarios {
   with_tool(() => {
     write_file("take", short_take())
