@@ -39,14 +39,15 @@ fn record(sampler: Sampler, file: io.File, path: Path, settings: Settings) {
       step = on_stage.upcoming_step()
       on_stage.wait_for(step)
       if not on_stage.has_missed(step) {
-        reading = Reading { step, follows_pause: on_stage.has_paused, processes }
+        pause_count = on_stage.pause_count
+        reading = Reading { step, follows_pause: pause_count > 0, processes }
         line_start = on_stage.attend(() => save(file, reading))
-        if on_stage.has_paused == reading.follows_pause {
+        if on_stage.pause_count == pause_count {
           // The disk may have stalled, and what's been saved has to be played, even after a signal.
           tasks.uncanceled(forever, () => on_stage.wait_if_missed(step))
           on_stage.play(reading)
         } else {
-          // Ctrl-Z came while the disk was stalled, and this line doesn't say so. The next will.
+          // Ctrl-Z came while the disk was stalled, so this reading is from before the pause.
           change_file(() => file.resize(line_start))
         }
       }

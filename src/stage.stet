@@ -18,8 +18,8 @@ pub type Stage {
   band: Band,
   pace: Pace,
   began: MonotonicTime,
-  pub readonly has_paused: Bool = false,  // since the last reading was played
-  failure: io.Error? = none,              // on its way from the task that `attend` starts
+  pub readonly pause_count: Size = 0,  // since the last reading was played
+  failure: io.Error? = none,           // on its way from the task that `attend` starts
 }
 
 // Runs a performance, and then ends the notes that are still sounding, even if `show` failed.
@@ -126,7 +126,7 @@ pub fn Stage.pause(edit self, step: Step) {
   }
 
   events = @band.pause(step)
-  @has_paused = true
+  @pause_count += 1
   tasks.uncanceled(forever, () => @print(events))
 }
 
@@ -170,7 +170,7 @@ pub fn Stage.play(edit self, reading: Reading) {
   claim after Band.play returned played { Stage.print(events: played) called }
 
   events = @band.play(reading)
-  @has_paused = false
+  @pause_count = 0
   tasks.uncanceled(forever, () => @print(events))
 }
 
