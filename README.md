@@ -82,6 +82,7 @@ though it has no record of its brief commands' time.
 - SIGSTOP can't be caught, and nor can SIGTTIN or SIGTTOU here, so after those the notes ring until
   treeplay is continued. A step that it was in the middle of printing comes out then, even off the
   beat.
+- A SIGCONT that comes in the instant before treeplay stops itself is missed, so it needs another.
 - A terminal sends Ctrl-Z to the whole pipeline, so a synthesizer that's in it only reads the endings
   if it keeps running. If its pipe is full, treeplay doesn't stop until they've been printed.
 - Notes also ring while the disk or /proc is stalled, but Ctrl-Z or a fatal signal still ends them.

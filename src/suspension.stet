@@ -1,12 +1,12 @@
 // Puts off Ctrl-Z, so that the notes can end before the program stops.
 import io
-import sockets
+import sockets { SignalQueue }
 import tasks
 import unix { ProcessControl }
 import ./keyboard { Keyboard, after_hearing }
 import ./procfs
 
-type Phase = running | asked | stopping
+type Phase = running | asked | silent | stopped
 type Job { phase: Phase = :running }
 
 fn Job.is_in(self, phase: Phase) -> Bool { @phase == phase }
@@ -19,14 +19,37 @@ const changed = tasks.Notify.new()
 // Runs `work`, during which SIGTSTP only asks the program to stop. SIGCONT takes that back.
 pub fn deferring<E>(work: fn() fails E) {
   // Ctrl-Z wouldn't stop the first process of a container, or one that was told to ignore it.
-  if unix.Process.pid() == 1 or procfs.is_ignoring(:tstp) { return work() }
+  pid = unix.Process.pid()
+  if pid == 1 or procfs.is_ignoring(:tstp) { return work() }
 
   sockets.receive_signals([:tstp, :cont], queue => tasks.cancel_when(work, () => {
-    while queue.next() is some(signal) {
-      ThisJob.enter(if signal is :tstp { :asked } else { :running })
-      changed.wake_all()
-    }
+    _ = tasks.all(() => listen(queue, forever), () => stop_when_silent(queue, pid))
   }))
+}
+
+fn enter(phase: Phase) {
+  ThisJob.enter(phase)
+  changed.wake_all()
+}
+
+fn listen(queue: SignalQueue, wait: Duration) {
+  while queue.next(wait) is some(signal) {
+    if signal is :cont { enter(:running) } else if not ThisJob.is_in(:silent) { enter(:asked) }
+  }
+}
+
+fn stop_when_silent(queue: SignalQueue, pid: Int) {
+  require pid > 1
+
+  while changed.wait_until(() => ThisJob.is_in(:silent)) {
+    listen(queue, 0s)  // A SIGCONT that came while the endings were printed would be lost.
+    if not ThisJob.is_in(:silent) { continue }
+    enter(:stopped)
+    if ProcessControl.signal(pid, :stop) is :failed(_) {
+      io.print_error("treeplay: it isn't allowed to stop itself, so it plays on")
+      enter(:running)
+    }
+  }
 }
 
 // A canceled task is never asked, so that Ctrl-Z can't hold up an exit.
@@ -38,15 +61,10 @@ pub fn is_asked_within(time: Duration) -> Bool { changed.wait_until(time, is_ask
 pub fn stop_if_asked(keys: Keyboard) {
   proved require every voice: Int { after_hearing(keys.score, voice) == :silent }
 
-  pid = unix.Process.pid()
-  if pid == 1 or not is_asked() { return }
-  ThisJob.enter(:stopping)
-  tasks.uncanceled(forever, () => {
-    if ProcessControl.signal(pid, :stop) is :failed(_) {
-      return io.print_error("treeplay: it isn't allowed to stop itself, so it plays on")
-    }
-
-    // This thread may run on for a moment, if Linux gives the signal to another.
-    _ = changed.wait_until(() => not ThisJob.is_in(:stopping))
-  })
+  if not is_asked() { return }
+  enter(:silent)
+  _ = tasks.uncanceled(
+    forever,
+    () => changed.wait_until(() => ThisJob.is_in(:running) or ThisJob.is_in(:asked)),
+  )
 }
