@@ -24,6 +24,7 @@ pub fn deferring<E>(work: fn() fails E) {
 
   sockets.receive_signals([:tstp, :cont], queue => tasks.cancel_when(work, () => {
     _ = tasks.all(() => listen(queue, forever), () => stop_when_silent(queue, pid))
+    enter(:running)  // A fatal signal may have canceled those before they read its SIGCONT.
   }))
 }
 

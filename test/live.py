@@ -262,6 +262,17 @@ def ctrl_z_stops_a_replay_that_is_waiting_for_its_recording():
             assert show.player.wait(30) == 0 and len(whole_lines(show.score)) == 2
 
 
+def killing_a_suspended_job_ends_it_promptly():
+    for attempt in range(3):
+        with performing(f"killed-{attempt}") as show:
+            show.player.send_signal(signal.SIGTSTP)
+            show.wait_for("it to stop", lambda: is_stopped(show.player))
+            show.player.send_signal(signal.SIGTERM)
+            show.player.send_signal(signal.SIGCONT)
+            show.player.wait(4)  # After 5 s it would be cut off, with its recording unsynced.
+            show.check_ending(-signal.SIGTERM)
+
+
 def a_crowd_that_keeps_vanishing_is_folded():
     with performing("crowd", voices=4) as show:
         show.type("for i in $(seq 500); do sleep 100 & done")
@@ -287,4 +298,5 @@ a_signal_ends_it_even_if_the_synthesizer_has_stopped_reading()
 a_suspended_player_comes_back_on_the_beat()
 ctrl_z_ends_the_notes_of_a_performance_and_of_its_replay()
 ctrl_z_stops_a_replay_that_is_waiting_for_its_recording()
+killing_a_suspended_job_ends_it_promptly()
 a_crowd_that_keeps_vanishing_is_folded()
