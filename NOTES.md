@@ -13,8 +13,12 @@ None.
 5. A replay that's left to run gives exactly the score that we performed, whichever version recorded
    it.
 6. A child's phrase is always recognizably its parent's, and never just the same.
-7. An earlier recording is never overwritten.
+7. No existing file is ever overwritten.
 8. No note is left sounding while Ctrl-Z has treeplay stopped, and no note ends twice.
+9. On each MIDI channel, a pitch's note-ons and note-offs alternate, ending with an off. After each
+   step, it's sounding exactly when the score has a voice on that channel holding it.
+10. With the same channels, a performance, its replay left to run, and its export have the same
+    messages at the same steps.
 
 ## Other rules
 - An old recording keeps its faults. In versions 1 and 2, a process's load leaves out the children
@@ -62,3 +66,10 @@ None.
 - A recording holds the name, pid and use of resources of every process in the family, but no
   arguments. It's synced when the performance ends, even by a failure, so a power cut before then
   can lose some or all of it.
+- A list of channels has only digits and single commas. So `03` is 3, and `+3`, `3,` and `3, 4` are
+  wrong options.
+- The gap that an export refuses is between two neighboring events of its track, counting the tempo
+  and the end. It isn't measured between readings. If the recording is damaged later too, the gap is
+  what's reported, and nothing is written.
+- If reading a recording fails after its first line, an export treats that as damage.
+- OUT exists if anything has its name, even a device or a link that leads nowhere.
