@@ -4,6 +4,7 @@ import io
 import tasks
 import ./lookout
 import ./music { Settings }
+import ./printer { Output }
 import ./procfs { Sampler }
 import ./readings { Reading }
 import ./recording
@@ -12,7 +13,7 @@ import ./suspension
 import ./versions
 
 // Plays until the shell exits or a signal arrives.
-pub fn play(shell_pid: Int, path: Path, settings: Settings) {
+pub fn play(shell_pid: Int, path: Path, settings: Settings, output: Output) {
   sampler = Sampler.new(shell_pid)
   file = io.create_new(path, none)
   _ = add_line(file, recording.encode_settings(settings))
@@ -20,10 +21,12 @@ pub fn play(shell_pid: Int, path: Path, settings: Settings) {
     io.print_error("treeplay: pipes won't answer, since seeing them takes Linux 5.14 or later")
   }
 
-  suspension.deferring(() => lookout.with_thread(() => record(sampler, file, path, settings)))
+  suspension.deferring(
+    () => lookout.with_thread(() => record(sampler, file, path, settings, output))
+  )
 }
 
-fn record(sampler: Sampler, file: io.File, path: Path, settings: Settings) {
+fn record(sampler: Sampler, file: io.File, path: Path, settings: Settings, output: Output) {
   // Nothing is played that a replay won't have.
   claim before Stage.play(_, played) { save(reading: played) returned _ }
 
@@ -34,7 +37,7 @@ fn record(sampler: Sampler, file: io.File, path: Path, settings: Settings) {
 
   // Each sample is taken ahead of its step, so that the time it takes doesn't delay the notes.
   var sample = lookout.sample(sampler)
-  stage.perform(settings, versions.latest, :in_time, (edit on_stage) => {
+  stage.perform(settings, versions.latest, :in_time, output, (edit on_stage) => {
     while sample.take() is some(processes) {
       step = on_stage.upcoming_step()
       on_stage.wait_for(step)

@@ -1,5 +1,7 @@
-// treeplay play PID FILE [--tempo BPM] [--key KEY] [--scale SCALE] [--voices N]
-// treeplay replay FILE [--fast]
+// treeplay play PID FILE [--tempo BPM] [--key KEY] [--scale SCALE] [--voices N] [OUTPUT]
+// treeplay replay FILE [--fast] [OUTPUT]
+//
+// OUTPUT is [--output text|midi|hex] [--channels LIST].
 
 // A panic would leave the synthesizer's notes hanging.
 must only panic explicitly
@@ -7,8 +9,10 @@ must only panic explicitly
 import cli
 import error
 import io
+import ./channels { Channels }
 import ./live
 import ./music { Key, Scale, Settings, Tempo, VoiceCount }
+import ./printer { Format, Output }
 import ./procfs
 import ./replay
 import ./signals
@@ -36,22 +40,51 @@ data Play {
   key: Key = :c,                     // the scale's first note
   scale: Scale = :minor_pentatonic,  // the notes to play
   voices: VoiceCount = 8,            // the most that can sound at once, counting the shell
+  output: Format = :text,            // the score's lines, raw MIDI, or MIDI in hex
+  channels: Channels?,               // the voices' MIDI channels, as in 3,16 (default: all but 10)
 }
 
 data Replay {
-  fast: Bool,  // print the whole score without waiting
+  fast: Bool,              // print the whole score without waiting
+  output: Format = :text,  // the score's lines, raw MIDI, or MIDI in hex
+  channels: Channels?,     // the voices' MIDI channels, as in 3,16 (default: all but 10)
 }
 
 Command is cli.Cli
-Play is cli.Cli { tempo as "--tempo BPM", key as "--key", scale as "--scale" }
-Replay is cli.Cli
+
+Play is cli.Cli {
+  tempo as "--tempo BPM",
+  key as "--key",
+  scale as "--scale",
+  output as "--output",
+  channels as "--channels LIST"
+}
+
+Replay is cli.Cli { output as "--output", channels as "--channels LIST" }
+
+fn choose_output(format: Format, chosen: Channels?) -> Output {
+  if format is :text and chosen is not none {
+    fail cli.invalid("treeplay", "--channels needs --output midi or --output hex")
+  }
+
+  if format is :midi and Terminal.is_terminal(:output) {
+    fail cli.invalid("treeplay", "--output midi can't go to a terminal, so redirect it")
+  }
+
+  Output { format, channels: chosen else channels.all_but_drums }
+}
 
 fn run(command: Command) {
   match command {
-    :play(pid, file, Play { tempo, key, scale, voices }) =>
-      live.play(pid, file.path(), Settings { tempo, key, scale, voices })
-    :replay(file, options) =>
-      replay.replay(file.path(), if options.fast { :at_once } else { :in_time })
+    :play(pid, file, options) => {
+      Play { tempo, key, scale, voices, .. } = options
+      output = choose_output(options.output, options.channels)
+      live.play(pid, file.path(), Settings { tempo, key, scale, voices }, output)
+    }
+    :replay(file, options) => {
+      output = choose_output(options.output, options.channels)
+      replay.replay(file.path(), if options.fast { :at_once } else { :in_time }, output)
+    }
   }
 }
 
@@ -59,6 +92,7 @@ fn run_and_report(command: Command) -> u8 {
   run(command) catch failure {
     return match failure {
       stage.Interrupted(_) | io.Error(io.Error { reason: :canceled, .. }) => 0
+      cli.Error(e) => cli.report(e)
       io.Error(e) => io.report(1, "treeplay: {e}")
       error.Error(e) => io.report(1, "treeplay: {e}")
       procfs.NoSuchProcess(e) => io.report(1, "treeplay: no running process has the pid {e.pid}")

@@ -1,4 +1,5 @@
 // These tests run the real main on a simulated machine.
+import codec
 import server/scenarios {
   CommandResult, HostProcess, main_host, read_file, remove_file, run_command, set_disk_fault,
   start_command, wait, write_file,
@@ -79,8 +80,8 @@ test "a signal ends the notes of a replay" with scenarios {
   })
 }
 
-fn take_of(version: Int, readings: [Reading]) -> Text {
-  header = encode_settings(c_major).replace(`"version":3`, "\"version\":{version}")
+fn take_of(version: Int, readings: [Reading], settings: Settings = c_major) -> Text {
+  header = encode_settings(settings).replace(`"version":3`, "\"version\":{version}")
   "{header}\n" + readings.map(each => "{encode_reading(each)}\n").join("")
 }
 
@@ -945,5 +946,114 @@ test "a wrong pid or option records nothing" with scenarios {
     }
 
     expect read_file("take") is none
+  })
+}
+
+const usual = Settings { tempo: 120, key: :c, scale: :minor_pentatonic, voices: 8 }
+const wc = process(11, "wc")
+
+// To save room, the messages may have commas between them.
+fn expect_hex(take_text: Str, options: Str, messages: Str) {
+  with_tool(() => {
+    write_file("take", take_text)
+    expect run_command("replay take --fast --output hex {options}")
+      == CommandResult { stdout: messages.replace(", ", "\n") + "\n" }
+  })
+}
+
+fn shell_with(step: ReadingStep, descendants: [Process]) -> Reading {
+  Reading { step, processes: [process(10, "sh")] + descendants }
+}
+
+test "sixteen voices leave out the drums' channel, and the last starts the list over"
+    with scenarios {
+  var processes: List<Process> = [Process { ..process(10, "sh"), memory_kib: 4000 }]
+  for pid in 11..=25 { processes.push(process(pid, "sleep")) }
+  crowd = take_of(3, [Reading { step: 0, processes }], Settings { ..usual, voices: 16 })
+  expect_hex(
+    crowd,
+    "",
+    """
+      0 90 3c 44, 0 91 4f 44, 0 92 4b 44, 0 93 54 44, 0 94 4d 44, 0 95 52 44, 0 96 4f 44, 0 97 52 44
+      0 98 54 44, 0 9a 4b 44, 0 9b 54 44, 0 9c 52 44, 0 9d 4f 44, 0 9e 54 44, 0 9f 52 44, 0 90 4b 44
+      125 80 3c 40, 125 81 4f 40, 125 82 4b 40, 125 83 54 40, 125 84 4d 40, 125 85 52 40
+      125 86 4f 40, 125 87 52 40, 125 88 54 40, 125 8a 4b 40, 125 8b 54 40, 125 8c 52 40
+      125 8d 4f 40, 125 8e 54 40, 125 8f 52 40, 125 80 4b 40
+      """,
+  )
+}
+
+test "a child strikes its parent's pitch again, and doesn't end it by exiting" with scenarios {
+  readings = [0, 2, 3, 4].map(step => shell_with(step, if step == 2 { [wc][..] } else { [] }))
+  expect_hex(
+    take_of(3, readings, usual),
+    "--channels 5",
+    """
+      0 94 48 44, 250 84 48 40, 250 94 48 38, 500 84 48 40
+      """,
+  )
+}
+
+test "a shared pitch outlasts an ending at a skipped step, in version 2" with scenarios {
+  readings = [shell_with(0, []), shell_with(2, [wc]), shell_with(6, [])]
+  expect_hex(
+    take_of(2, readings, Settings { ..usual, tempo: 97 }),
+    "--channels 10",
+    """
+      0 99 48 44, 309 89 48 40, 309 99 48 38, 927 89 48 40, 927 99 52 38, 1082 89 52 40
+      """,
+  )
+}
+
+test "three voices in unison on two channels send two notes" with scenarios {
+  family = shell_with(1, [process(12, "gzip"), process(13, "cat"), process(15, "yes", 2)])
+  expect_hex(
+    take_of(3, [family], Settings { ..usual, voices: 3 }),
+    "--channels 3,16",
+    """
+      125 92 4d 3b, 125 9f 4d 38, 250 8f 4d 40, 250 82 4d 40
+      """,
+  )
+}
+
+test "a shared pitch ends once at a pause, and once at damage" with scenarios {
+  resumed = Reading { ..shell_with(6, [wc]), follows_pause: true }
+  intact = take_of(3, [shell_with(0, []), shell_with(2, [wc]), resumed], usual)
+  with_tool(() => {
+    write_file("take", intact + `{"step":7,"proc`)
+    outcome = run_command("replay take --fast --output hex --channels 1")
+    expect outcome.exit_code == 1 and outcome.stderr.contains("line 5 of the recording")
+    expect outcome.stdout
+      == "0 90 48 44\n250 80 48 40\n250 90 48 38\n375 80 48 40\n750 90 52 38\n875 80 52 40\n"
+  })
+}
+
+test "a wrong choice of output is refused before any file is created" with scenarios {
+  command = each("play 7000 new", "replay take --fast")
+  (options, word) = each(
+    ("--output hex --channels 1,17", "channels"),
+    ("--output hex --channels=", "channels"),
+    ("--channels 1", "channels"),
+    ("--output text --channels {channels.all_but_drums}", "channels"),
+    ("--output wav", "output"),
+    ("--output midi", "terminal"),
+  )
+  with_tool(() => {
+    write_file("/proc/7000/stat", stat(7000, "sh", 1))
+    write_file("take", short_take())
+    outcome = run_command("{command} {options}", has_terminal: word == "terminal")
+    expect outcome.exit_code == 2 and read_file("new") is none
+    expect outcome.stdout == "" and outcome.stderr.contains(word)
+  })
+}
+
+test "a terminal may show hex, or start a player whose MIDI is redirected" with scenarios {
+  with_tool(() => {
+    write_file("take", take_of(3, [reading(0, [])]))
+    expect run_command("replay take --output hex", has_terminal: true).stdout.lines()
+      == ["0 90 48 44", "125 80 48 40"]
+
+    player = start_command("replay take --output midi", has_piped_output: true, has_terminal: true)
+    expect player.wait_for_exit(1s) == 0 and codec.hex(player.stdout_bytes()) == "904844804840"
   })
 }

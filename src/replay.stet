@@ -1,5 +1,6 @@
 // Plays a recording again.
 import io
+import ./printer { Output }
 import ./recording { Header }
 import ./stage { Pace }
 import ./suspension
@@ -8,7 +9,7 @@ pub data Damaged { line_number: Int, problem: LogLine }
 
 // If a line is damaged, as the last may be after a crash, this plays those before it and then
 // fails.
-pub fn replay(path: Path, pace: Pace) {
+pub fn replay(path: Path, pace: Pace, output: Output) {
   var reader = io.reader(path)
   first = reader.read_line() else fail Damaged { line_number: 1, problem: "the file is empty" }
   header = recording.decode_header(first) catch e {
@@ -16,14 +17,14 @@ pub fn replay(path: Path, pace: Pace) {
   }
 
   match pace {
-    :in_time => suspension.deferring(() => play_readings(edit reader, header, pace))
-    :at_once => play_readings(edit reader, header, pace)
+    :in_time => suspension.deferring(() => play_readings(edit reader, header, pace, output))
+    :at_once => play_readings(edit reader, header, pace, output)
   }
 }
 
-fn play_readings(edit reader: io.Reader, header: Header, pace: Pace) {
+fn play_readings(edit reader: io.Reader, header: Header, pace: Pace, output: Output) {
   var line_number = 1
-  stage.perform(header.settings, header.version, pace, (edit on_stage) => {
+  stage.perform(header.settings, header.version, pace, output, (edit on_stage) => {
     while on_stage.attend(() => reader.read_line()) is some(line) {
       line_number += 1
       reading = recording.decode_reading(line) catch e {

@@ -3,8 +3,9 @@
 import io
 import tasks
 import ./band { Band }
-import ./keyboard { Event, after_hearing }
+import ./keyboard { after_hearing }
 import ./music { Settings, Step }
+import ./printer { Output, Printer }
 import ./readings { Reading, ReadingStep }
 import ./suspension
 import ./versions { Version }
@@ -16,6 +17,7 @@ pub data Interrupted {}
 
 pub type Stage {
   band: Band,
+  printer: Printer,
   pace: Pace,
   began: MonotonicTime,
   pub readonly pause_count: Size = 0,  // since the last reading was played
@@ -27,11 +29,18 @@ pub fn perform<E>(
   settings: Settings,
   version: Version,
   pace: Pace,
+  output: Output,
   show: fn(edit Stage) fails E | io.Error | Interrupted,
 ) {
   claim Stage.close called
 
-  var stage = Stage { band: Band.new(settings, version), pace, began: Clock.monotonic() }
+  var stage = Stage {
+    band: Band.new(settings, version),
+    printer: Printer.new(settings, output),
+    pace,
+    began: Clock.monotonic(),
+  }
+
   show(edit stage) catch e {
     stage.close() catch _ {}  // The first failure is the one to report.
     fail e
@@ -122,12 +131,12 @@ pub fn Stage.pause(edit self, step: Step) {
   claim @next_step() == old @next_step()
   claim every voice: Int { after_hearing(@band.keys.score, voice) == :silent }
   claim if succeeds {
-    after Band.pause returned endings { Stage.print(events: endings) returned _ }
+    after Band.pause returned endings { Printer.print(events: endings) returned _ }
   }
 
   events = @band.pause(step)
   @pause_count += 1
-  tasks.uncanceled(forever, () => @print(events))
+  @printer.print(events)
 }
 
 fn Stage.sleep_until(self, step: Step) {
@@ -155,59 +164,36 @@ pub fn Stage.wait_or_postpone(edit self, step: Step) {
 pub fn Stage.rest_until(edit self, step: Step) {
   require step >= @next_step()
   claim step >= @next_step()
-  claim after Band.rest returned endings { Stage.print(events: endings) called }
+  claim after Band.rest returned endings { Printer.print(events: endings) called }
 
   while @band.needs_rest_before(step) {
     @wait_or_postpone(@next_step())
     events = @band.rest()
-    tasks.uncanceled(forever, () => @print(events))
+    @printer.print(events)
   }
 }
 
-// A signal mustn't stop this print, or the endings that the band has handed over would be lost.
 pub fn Stage.play(edit self, reading: Reading) {
   require reading.step >= @next_step()
-  claim after Band.play returned played { Stage.print(events: played) called }
+  claim after Band.play returned played { Printer.print(events: played) called }
 
   events = @band.play(reading)
   @pause_count = 0
-  tasks.uncanceled(forever, () => @print(events))
+  @printer.print(events)
 }
 
 fn Stage.close(edit self) {
   claim Band.finish called
   claim if succeeds {
-    after Band.finish returned endings { Stage.print(events: endings) returned _ }
+    after Band.finish returned endings { Printer.print(events: endings) returned _ }
   }
 
   events = @band.finish()
   tasks.uncanceled(forever, () => {
     @sleep_until(@next_step())
     @wait_if_missed(@next_step())
-    @print(events)
   })
 
+  @printer.print(events)
   suspension.stop_if_asked(@band.keys)
-}
-
-fn Stage.print(self, events: [Event]) {
-  if events.is_empty() { return }
-  io.write_stdout(events.map(event => line(@band.keys.settings, event)).join(""))
-}
-
-// Voices are printed from 1, as MIDI's channels are.
-fn line(settings: Settings, event: Event) -> Text {
-  (ms, voice) = (settings.ms_at(event.step), event.voice + 1)
-  note = event.starts else return "{ms} off {voice} {event.pitch}\n"
-  "{ms} on {voice} {event.pitch} {note.velocity} {note.player.pid} {one_word(note.name)}\n"
-}
-
-// A process chooses its own name, which mustn't be able to add a field or a line.
-fn one_word(name: Str) -> Text {
-  var word = ""
-  for char in name.chars {
-    word.push_char(if char is '!'..='~' { char } else { '_' })
-  }
-
-  if word.is_empty() { "_" } else { word }
 }

@@ -11,7 +11,13 @@ test "slow samples leave every note on its step, and every idle voice heard in e
   later_samples: Tenths,
 ) {
   settings = Settings { ..c_major, tempo }
-  var stage = Stage { band: Band.new(settings), pace: :in_time, began: Clock.monotonic() }
+  var stage = Stage {
+    band: Band.new(settings),
+    printer: Printer.new(settings, Output {}),
+    pace: :in_time,
+    began: Clock.monotonic(),
+  }
+
   var heard = Set<(Int, Int)>()
   while stage.next_step() < 6 * 16 {
     step = stage.upcoming_step()
