@@ -7,6 +7,7 @@ import server/scenarios {
 import sim
 import tasks
 import unix { SignalKind }
+import ./midi_model { as_hex, expect_every_key_released }
 import ./readings { Process, Reading, ReadingStep }
 import ./recording { encode_reading, encode_settings }
 import ./samples { c_major, process, reading, stat, with_times }
@@ -1055,5 +1056,144 @@ test "a terminal may show hex, or start a player whose MIDI is redirected" with 
 
     player = start_command("replay take --output midi", has_piped_output: true, has_terminal: true)
     expect player.wait_for_exit(1s) == 0 and codec.hex(player.stdout_bytes()) == "904844804840"
+  })
+}
+
+// One reading of a drawn take. Each bit of `children` is a process that's there.
+data Scene { skipped: u8, follows_pause: Bool, children: u16 }
+type Scenes = List<Scene> where it.size <= 24
+
+fn drawn_readings(scenes: [Scene]) -> List<Reading> {
+  var readings = List<Reading>(), step = 0
+  for scene in scenes {
+    step += [0, 0, 0, 1, 2, 6][scene.skipped % 6]
+    var children = List<Process>()
+    for bit in 0..16 {
+      child = Process { ..process(11 + bit, "cc"), cpu_ms: step * (bit % 4) * 40 }
+      if (scene.children >> bit) % 2 == 1 { children.push(child) }
+    }
+
+    readings.push(Reading { ..shell_with(step, children), follows_pause: scene.follows_pause })
+    step += 1
+  }
+
+  readings
+}
+
+fn without_times(hex_lines: [Str]) -> Text {
+  hex_lines.map(line => line.words().list()[1..].join("")).join("")
+}
+
+test "any take's messages follow its score, on any channels" (
+  version: Version,
+  settings: Settings,
+  scenes: Scenes,
+  chosen: Channels,
+) with scenarios {
+  set_time_limit(120s)
+  list = each("7", "{chosen}")
+  with_tool(() => {
+    write_file("take", take_of(version, drawn_readings(scenes), settings))
+    hex = as_hex(run_command("replay take --fast").stdout, list)
+    expect run_command("replay take --fast --output hex --channels {list}")
+      == CommandResult { stdout: hex }
+    expect_every_key_released(hex)
+
+    raw = start_command("replay take --fast --output midi --channels {list}")
+    expect raw.wait_for_exit(1s) == 0
+    expect codec.hex(raw.stdout_bytes()) == without_times(hex.lines())
+  })
+}
+
+// Starts to play eight voices on one channel, so that some share a pitch. A step is 125 ms.
+fn start_crowd(format: Str) -> HostProcess {
+  write_file("/proc/7000/stat", stat(7000, "sh", 1))
+  for pid in 7001..7008 { write_file("/proc/{pid}/stat", stat(pid, "sleep", 7000)) }
+  player = start_command("play 7000 take --output {format} --channels 4")
+  while player.stdout_bytes().is_empty() {
+    expect player.exit_code() is none
+    _ = tasks.sleep(1ms)
+  }
+
+  player
+}
+
+fn crowd_in_hex() -> Text { as_hex(run_command("replay take --fast").stdout, "4") }
+
+test "raw messages are sent when their lines would have been, live and in a replay" with scenarios {
+  is_replay = each(false, true)
+  with_tool(() => {
+    var player = start_crowd("midi")
+    if is_replay {
+      wait(2s)
+      player.signal(:int)
+      expect player.wait_for_exit(1s) == 130
+      player = start_command("replay take --output midi --channels 4")
+    }
+
+    var sent = List<Text>()
+    for step in 0..8 {
+      wait(if step == 0 { 30ms } else { 125ms })
+      sent.push(codec.hex(player.stdout_bytes()))
+    }
+
+    player.signal(:int)
+    expect player.wait_for_exit(1s) == 130
+    expect read_file("take")?.lines().first() == encode_settings(usual)
+    hex = crowd_in_hex()
+    for step, bytes in sent {
+      expect bytes == without_times(hex.lines().filter(line => ms_of(line) <= 125 * step))
+    }
+  })
+}
+
+test "shared pitches end at Ctrl-Z, and however the performance ends" (delays_ms: [u8; 2])
+    with scenarios {
+  set_time_limit(120s)
+  (ending, exit_code) = each(("shell", 0), ("signal", 143), ("failure", 1))
+  with_tool(() => {
+    player = start_crowd("hex")
+    wait(Duration.from_ms(delays_ms[0]))
+    player.signal(:tstp)
+    wait(300ms)
+    expect_every_key_released(player.stdout())
+    player.signal(:cont)
+    wait(Duration.from_ms(delays_ms[1]) * 4)
+    match ending {
+      "shell" => remove_file("/proc/7000/stat")
+      "signal" => player.signal(:term)
+      else => write_file("/proc/7001/stat", "nonsense")
+    }
+
+    expect player.wait_for_exit(1s) == exit_code
+    expect_every_key_released(player.stdout())
+    expect player.stdout() == crowd_in_hex()
+    expect run_command("replay take --output hex --channels 4").stdout == player.stdout()
+  })
+}
+
+test "a replay ends a shared pitch once, whenever it's suspended or interrupted" (
+  version: Version,
+  delays_ms: [u8; 2],
+) with scenarios {
+  scenes = [0, 0, 4, 5, 5, 5].map(skipped => Scene {
+    skipped: u8(skipped),
+    follows_pause: false,
+    children: 127,
+  })
+
+  with_tool(() => {
+    write_file("take", take_of(version, drawn_readings(scenes), usual))
+    player = start_command("replay take --output hex --channels 4")
+    wait(10ms + Duration.from_ms(delays_ms[0]) * 4)
+    player.signal(:tstp)
+    wait(300ms)
+    expect player.stdout() != ""
+    expect_every_key_released(player.stdout())
+    player.signal(:cont)
+    wait(Duration.from_ms(delays_ms[1]) * 4)
+    player.signal(:int)
+    expect player.wait_for_exit(2s) == 130
+    expect_every_key_released(player.stdout())
   })
 }
