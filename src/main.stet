@@ -1,5 +1,6 @@
 // treeplay play PID FILE [--tempo BPM] [--key KEY] [--scale SCALE] [--voices N] [OUTPUT]
 // treeplay replay FILE [--fast] [OUTPUT]
+// treeplay export FILE OUT [--channels LIST]
 //
 // OUTPUT is [--output text|midi|hex] [--channels LIST].
 
@@ -10,7 +11,9 @@ import cli
 import error
 import io
 import ./channels { Channels }
+import ./export
 import ./live
+import ./midi_file
 import ./music { Key, Scale, Settings, Tempo, VoiceCount }
 import ./printer { Format, Output }
 import ./procfs
@@ -22,6 +25,7 @@ import ./stage
 claim never uses files except [
   files.read,
   io.create_new,
+  io.save_new,
   io.File.write_at,
   io.File.resize,
   io.File.sync,
@@ -30,8 +34,9 @@ claim never uses files except [
 
 // Turns a shell's family of processes into notes for a synthesizer.
 type Command =
-  | play(pid: Pid, file: cli.File, Play)  // play the shell PID, and record to a new FILE
-  | replay(file: cli.File, Replay)        // play a recording again
+  | play(pid: Pid, file: cli.File, Play)           // play the shell PID, and record to a new FILE
+  | replay(file: cli.File, Replay)                 // play a recording again
+  | export(file: cli.File, out: cli.File, Export)  // save a recording as a new MIDI file
 
 type Pid = Int where it >= 1
 
@@ -50,6 +55,10 @@ data Replay {
   channels: Channels?,     // the voices' MIDI channels, as in 3,16 (default: all but 10)
 }
 
+data Export {
+  channels: Channels?,  // the voices' MIDI channels, as in 3,16 (default: all but 10)
+}
+
 Command is cli.Cli
 
 Play is cli.Cli {
@@ -61,6 +70,7 @@ Play is cli.Cli {
 }
 
 Replay is cli.Cli { output as "--output", channels as "--channels LIST" }
+Export is cli.Cli { channels as "--channels LIST" }
 
 fn choose_output(format: Format, chosen: Channels?) -> Output {
   if format is :text and chosen is not none {
@@ -85,6 +95,8 @@ fn run(command: Command) {
       output = choose_output(options.output, options.channels)
       replay.replay(file.path(), if options.fast { :at_once } else { :in_time }, output)
     }
+    :export(file, out, options) =>
+      export.export(file.path(), out.path(), options.channels else channels.all_but_drums)
   }
 }
 
@@ -95,6 +107,7 @@ fn run_and_report(command: Command) -> u8 {
       cli.Error(e) => cli.report(e)
       io.Error(e) => io.report(1, "treeplay: {e}")
       error.Error(e) => io.report(1, "treeplay: {e}")
+      midi_file.TooLong(e) => io.report(1, "treeplay: {e.problem}")
       procfs.NoSuchProcess(e) => io.report(1, "treeplay: no running process has the pid {e.pid}")
       replay.Damaged(e) =>
         io.report(1, "treeplay: line {e.line_number} of the recording: {e.problem}")

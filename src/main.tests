@@ -1,13 +1,13 @@
 // These tests run the real main on a simulated machine.
 import codec
 import server/scenarios {
-  CommandResult, HostProcess, main_host, read_file, remove_file, run_command, set_disk_fault,
-  start_command, wait, write_file,
+  CommandResult, HostProcess, main_host, read_file, read_file_bytes, remove_file, run_command,
+  set_disk_fault, start_command, wait, write_file,
 }
 import sim
 import tasks
 import unix { SignalKind }
-import ./midi_model { as_hex, expect_every_key_released }
+import ./midi_model { as_hex, expect_every_key_released, read_export }
 import ./readings { Process, Reading, ReadingStep }
 import ./recording { encode_reading, encode_settings }
 import ./samples { c_major, process, reading, stat, with_times }
@@ -1084,7 +1084,7 @@ fn without_times(hex_lines: [Str]) -> Text {
   hex_lines.map(line => line.words().list()[1..].join("")).join("")
 }
 
-test "any take's messages follow its score, on any channels" (
+test "any take's messages follow its score, in hex, raw and exported, on any channels" (
   version: Version,
   settings: Settings,
   scenes: Scenes,
@@ -1092,8 +1092,9 @@ test "any take's messages follow its score, on any channels" (
 ) with scenarios {
   set_time_limit(120s)
   list = each("7", "{chosen}")
+  readings = drawn_readings(scenes)
   with_tool(() => {
-    write_file("take", take_of(version, drawn_readings(scenes), settings))
+    write_file("take", take_of(version, readings, settings))
     hex = as_hex(run_command("replay take --fast").stdout, list)
     expect run_command("replay take --fast --output hex --channels {list}")
       == CommandResult { stdout: hex }
@@ -1102,6 +1103,10 @@ test "any take's messages follow its score, on any channels" (
     raw = start_command("replay take --fast --output midi --channels {list}")
     expect raw.wait_for_exit(1s) == 0
     expect codec.hex(raw.stdout_bytes()) == without_times(hex.lines())
+
+    expect run_command("export take out --channels {list}") == CommandResult {}
+    end = if readings.last() is some(last) { last.step + 1 } else { 0 }
+    expect read_export(exported(), settings.tempo) == (hex, end)
   })
 }
 
@@ -1169,6 +1174,8 @@ test "shared pitches end at Ctrl-Z, and however the performance ends" (delays_ms
     expect_every_key_released(player.stdout())
     expect player.stdout() == crowd_in_hex()
     expect run_command("replay take --output hex --channels 4").stdout == player.stdout()
+    expect run_command("export take out --channels 4") == CommandResult {}
+    expect read_export(exported(), 120).0 == player.stdout()
   })
 }
 
@@ -1195,5 +1202,128 @@ test "a replay ends a shared pitch once, whenever it's suspended or interrupted"
     player.signal(:int)
     expect player.wait_for_exit(2s) == 130
     expect_every_key_released(player.stdout())
+  })
+}
+
+fn exported() -> List<u8> { read_file_bytes("out") else panic("nothing was exported") }
+
+// This would also notice a temporary file.
+fn expect_only_the_take() {
+  main_host().edit_disk(disk => { expect disk.files.keys() == ["take"] })
+}
+
+test "an export is written once, and never over another file" with scenarios {
+  recorded = take_of(3, [shell_with(0, []), shell_with(6, [])], usual)
+  file = "4d546864 00000006 000000010060 4d54726b 0000001b 00ff510307a120"
+    + "00904844 60804840 30905238 18805240 00ff2f00"
+  with_tool(() => {
+    write_file("take", recorded)
+    expect run_command("export take out") == CommandResult {}
+    for name in ["out", "take"] {
+      again = run_command("export take {name} --channels 2")
+      expect again.exit_code == 1 and again.stdout == "" and again.stderr.contains("exists")
+    }
+
+    expect codec.hex(exported()) == file.replace(" ", "") and read_file("take") == recorded
+  })
+}
+
+test "a file that appears during an export isn't overwritten" with scenarios {
+  with_tool(() => {
+    write_file("take", short_take())
+    set_disk_fault(each(:stalled("take"), :slow(1s)))
+    exporter = start_command("export take out")
+    wait(100ms)
+    write_file("out", "mine")
+    set_disk_fault(:ok)
+    expect exporter.wait_for_exit(5s) == 1 and exporter.stderr().contains("exists")
+    expect read_file("out") == "mine"
+  })
+}
+
+test "of two exports to one name, just one succeeds" with scenarios {
+  with_tool(() => {
+    write_file("take", short_take())
+    scenarios.check_concurrent("export take out", "export take out --channels 2")
+  })
+}
+
+test "an export that's refused writes nothing" with scenarios {
+  far_apart = take_of(each(1, 3), [reading(0, []), reading(12_000_000, [])])
+  (recorded, command, exit_code, words) = each(
+    ("", "take out", 1, "line 1"),
+    (take_of(4, []), "take out", 1, "line 1"),
+    ("", "missing out", 1, "no such file"),
+    (short_take(), "take missing/out", 1, "no such file"),
+    (far_apart, "take out", 1, "268,435,455"),
+    (far_apart + "damage", "take out", 1, "268,435,455"),
+    (short_take(), "take out --channels 1,17", 2, "channels"),
+    (short_take(), "take out --output midi", 2, "output"),
+  )
+  with_tool(() => {
+    write_file("take", recorded)
+    outcome = run_command("export {command}")
+    expect outcome.exit_code == exit_code
+      and outcome.stdout == ""
+      and outcome.stderr.contains(words)
+    expect_only_the_take()
+  })
+}
+
+test "an export treats any later damage as a replay does" (position: u16, new_byte: u8?)
+    with scenarios {
+  var damaged = short_take().into_bytes()
+  header_size = damaged.find_or_end('\n') + 1
+  at = header_size + Int(position) % (damaged.size - header_size)
+  if new_byte is some(byte) { damaged[at] = byte } else { damaged.truncate(at) }
+  with_tool(() => {
+    write_file("take", damaged)
+    replayed = run_command("replay take --fast --output hex")
+    expect run_command("export take out") == CommandResult { ..replayed, stdout: "" }
+    expect read_export(exported(), 120).0 == replayed.stdout
+    expect_every_key_released(replayed.stdout)
+  })
+}
+
+test "a damaged take's export ends one step after its last good reading" with scenarios {
+  readings = [reading(0, []), reading(5, [])]
+  (count, end) = each((0, 0), (2, 6))
+  with_tool(() => {
+    write_file("take", take_of(3, readings[..count]) + `{"step":9,"proc`)
+    expect run_command("export take out").exit_code == 1
+    expect read_export(exported(), 120).1 == end
+  })
+}
+
+test "an export that's interrupted leaves nothing" with scenarios {
+  signal = each(SignalKind.int, :term, :kill)
+  with_tool(() => {
+    write_file("take", short_take())
+    set_disk_fault(:stalled("take"))
+    exporter = start_command("export take out")
+    wait(100ms)
+    exporter.signal(signal)
+    wait(100ms)
+    set_disk_fault(:ok)
+    expect exporter.wait_for_exit(1s) == 128 + signal.number and exporter.stderr() == ""
+    expect_only_the_take()
+  })
+}
+
+test "an export that fills the disk leaves nothing, and says so even after damage" with scenarios {
+  room = each(0, 30)
+  with_tool(() => {
+    write_file("take", short_take() + each("", "damage"))
+    main_host().edit_disk(disk => { disk.free_bytes = room })
+    outcome = run_command("export take out")
+    expect outcome.exit_code == 1 and outcome.stderr.contains("full")
+    expect_only_the_take()
+  })
+}
+
+test "no kill, power cut or failing disk leaves part of an export" with scenarios {
+  with_tool(() => {
+    write_file("take", short_take())
+    scenarios.check_all_or_nothing("export take out")
   })
 }

@@ -1,5 +1,6 @@
 // A slow, plain account of MIDI output, for tests. It works from a text score, and shares no code
 // with the program.
+import codec
 
 data Line { ms: Int, voice: Int, channel: Int, pitch: Int, velocity: Int? }
 
@@ -61,4 +62,28 @@ pub fn expect_every_key_released(hex: Str) {
   }
 
   expect down.is_empty()
+}
+
+// Reads a MIDI file as a sequencer would. Returns its messages as `--output hex` would print them,
+// and the step at which it ends.
+pub fn read_export(file: [u8], tempo: Int) -> (Text, Int) {
+  expect codec.hex(file[..18]) == "4d546864000000060000000100604d54726b"
+  expect codec.hex(file[18..29]) == "{(file.size - 22).hex(8)}00ff5103{(60_000_000 / tempo).hex(6)}"
+  var hex = "", tick = 0, at = 29
+  loop {
+    expect file[at] != 0x80  // That byte would be wasted.
+    var gap = 0
+    while file[at] >= 0x80 {
+      gap = (gap + file[at] - 0x80) * 0x80
+      at += 1
+    }
+
+    tick += gap + file[at]
+    expect tick % 24 == 0
+    event = file[at + 1..at + 4].map(byte => byte.hex(2)).join(" ")
+    at += 4
+    expect (event == "ff 2f 00") == (at == file.size)
+    if at == file.size { return (hex, tick / 24) }
+    hex.add("{tick / 24 * 15_000 / tempo} {event}\n")
+  }
 }
