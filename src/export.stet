@@ -3,13 +3,14 @@ import io
 import tasks
 import ./band { Band }
 import ./channels { Channels }
-import ./midi { Mixer }
+import ./midi { Mixer, after_receiving }
 import ./midi_file { Track }
 import ./replay { Damaged, Tape }
 import ./stage { Interrupted }
 
 // A performance that's played into a track.
 type Session { band: Band, mixer: Mixer, track: Track }
+  claim @mixer.score == @band.keys.score
 
 // If a line after the first is damaged or can't be read, this saves what came before it and then
 // fails.
@@ -39,8 +40,16 @@ fn Session.play(edit self, edit tape: Tape) {
   }
 }
 
+fn Session.finish(edit self) {
+  claim every channel: Int, pitch: Int { after_receiving(@mixer.sent, channel, pitch) == :up }
+
+  @track.add(@mixer.mix(@band.finish()))
+}
+
 // The file appears whole or not at all. After a signal, this fails and writes nothing.
 fn Session.save(take self, out: Path) {
-  @track.add(@mixer.mix(@band.finish()))
+  claim before io.save_new(_, _, _) { Session.finish returned _ }
+
+  @finish()
   io.save_new(out, @track.into_file(@band.next_step))
 }

@@ -63,7 +63,7 @@ pub spec fn is_playable(settings: Settings, step: Int, event: Event) -> Bool {
   event.step == step and event.voice < settings.voices and is_in_scale(settings, event.pitch)
 }
 
-spec fn as_heard(held: Event?) -> Synthesizer {
+pub spec fn as_heard(held: Event?) -> Synthesizer {
   if held is some(note) { :sounding(note.pitch) } else { :silent }
 }
 

@@ -1,7 +1,7 @@
 // Turns a score's events into MIDI messages. A channel has just one key for each pitch, so voices
 // that hold the same one have to share it.
 import ./channels { Channel, Channels }
-import ./keyboard { Event, Velocity }
+import ./keyboard { Event, Velocity, after_hearing, as_heard }
 import ./music { Pitch, Step, max_voices }
 
 // A note-on, or a note-off if `velocity` is none.
@@ -16,8 +16,47 @@ pub fn Message.bytes(self) -> [u8; 3] {
   [u8(kind + @channel - 1), u8(@pitch), u8(@velocity else release_velocity)]
 }
 
-// `held` has the start of each voice's note.
-pub type Mixer { pub readonly channels: Channels, held: List<Event?> }
+// What one key of a receiver is doing. It's confused for good unless its note-ons and note-offs
+// alternate, starting with a note-on.
+pub spec type KeyState = up | down | confused
+
+pub spec fn after_receiving(messages: [Message], channel: Int, pitch: Int) -> KeyState {
+  last = messages.last() else return :up
+  earlier = after_receiving(messages[..messages.size - 1], channel, pitch)
+  if last.channel != channel or last.pitch != pitch { return earlier }
+  match earlier {
+    :up if last.velocity is not none => :down
+    :down if last.velocity is none => :up
+    else => :confused
+  }
+}
+
+spec fn has_holder(score: [Event], list: [Channel], channel: Int, pitch: Int) -> Bool {
+  require list.size > 0
+
+  any voice in 0..max_voices {
+    list[voice % list.size] == channel and after_hearing(score, voice) == :sounding(pitch)
+  }
+}
+
+// `held` has the start of each voice's note. `score` is every event that has been mixed so far, and
+// `sent` is every message that has been returned.
+pub type Mixer {
+  channels: Channels,
+  held: List<Event?>,
+  pub readonly score: ProofOnly<List<Event>> = proof_only([]),
+  pub readonly sent: ProofOnly<List<Message>> = proof_only([]),
+}
+  claim @held.size == max_voices
+  claim every voice, held in @held {
+    after_hearing(@score, voice) == as_heard(held) and (held is none or held?.voice == voice)
+  }
+
+  // No key is ever confused, and each is down exactly when a voice on its channel holds its pitch.
+  claim every channel: Int, pitch: Int {
+    after_receiving(@sent, channel, pitch)
+      == if has_holder(@score, @channels.list, channel, pitch) { :down } else { :up }
+  }
 
 pub fn Mixer.new(take chosen: Channels) -> Mixer {
   Mixer { channels: chosen, held: List<Event?>.filled(max_voices, none) }
@@ -27,9 +66,15 @@ pub fn Mixer.new(take chosen: Channels) -> Mixer {
 // call.
 pub fn Mixer.mix(edit self, events: [Event]) -> List<Message> uses nothing {
   require every event in events { event.voice < max_voices }
+  proved require every voice: Int { after_hearing(@score + events, voice) != :confused }
+  claim @score == old @score + events and @sent == old @sent + result
 
   var messages = List<Message>()
-  for event in events {
+  for at, event in events {
+    invariant @score == old @score + events[..at] and @sent == old @sent + messages
+
+    proof confusion_lasts(@score + [event], events[at + 1..], event.voice)
+    prove @score + [event] + events[at + 1..] == old @score + events
     messages.append(match event.starts {
       none => @release(event)
       some(note) => @press(event, @loudest(event, note.velocity, events))
@@ -39,23 +84,41 @@ pub fn Mixer.mix(edit self, events: [Event]) -> List<Message> uses nothing {
   messages
 }
 
+proof fn confusion_lasts(earlier: [Event], later: [Event], voice: Int) {
+  claim if after_hearing(earlier, voice) == :confused {
+    after_hearing(earlier + later, voice) == :confused
+  }
+
+  if later.size > 0 { confusion_lasts(earlier, later[..later.size - 1], voice) }
+}
+
 fn Mixer.release(edit self, ending: Event) -> List<Message> {
   require ending.voice < @held.size
+  proved require ending.starts is none
+    and after_hearing(@score, ending.voice) == :sounding(ending.pitch)
+  claim @score == old @score + [ending] and @sent == old @sent + result
 
+  messages: List<Message> = if @is_held_by_another(ending) { [] } else { [@message(ending, none)] }
   @held[ending.voice] = none
-  if @is_held(ending) { [] } else { [@message(ending, none)] }
+  @score = proof_only(@score + [ending])
+  @sent = proof_only(@sent + messages)
+  messages
 }
 
 fn Mixer.press(edit self, start: Event, velocity: Velocity) -> List<Message> {
   require start.voice < @held.size
+  proved require start.starts is not none and after_hearing(@score, start.voice) == :silent
+  claim @score == old @score + [start] and @sent == old @sent + result
 
   var messages = List<Message>()
   if not @is_just_struck(start) {
-    if @is_held(start) { messages.push(@message(start, none)) }
+    if @is_held_by_another(start) { messages.push(@message(start, none)) }
     messages.push(@message(start, velocity))
   }
 
   @held[start.voice] = start
+  @score = proof_only(@score + [start])
+  @sent = proof_only(@sent + messages)
   messages
 }
 
@@ -71,9 +134,10 @@ fn Mixer.loudest(self, start: Event, velocity: Velocity, events: [Event]) -> Vel
   highest
 }
 
-// Whether any voice holds this event's key.
-fn Mixer.is_held(self, event: Event) -> Bool {
-  @held.any(held => held is some(other) and @share_a_key(event, other))
+fn Mixer.is_held_by_another(self, event: Event) -> Bool {
+  @held.any(
+    held => held is some(other) and other.voice != event.voice and @share_a_key(event, other)
+  )
 }
 
 fn Mixer.is_just_struck(self, start: Event) -> Bool {

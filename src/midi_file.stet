@@ -49,8 +49,17 @@ fn Track.add_event(edit self, step: Step, event: [u8]) {
   @step = step
 }
 
+spec fn value_of(bytes: [u8]) -> Int {
+  last = bytes.last() else return 0
+  value_of(bytes[..bytes.size - 1]) * 128 + last % 128
+}
+
 // Each byte has seven bits, from the highest, and its top bit says that more follow.
 fn encode_gap(gap: Gap) -> List<u8> {
+  claim value_of(result) == gap
+  claim 1 <= result.size <= 4 and result[0] != 0x80  // That would be a leading zero.
+  claim every at, byte in result { (byte >= 0x80) == (at < result.size - 1) }
+
   var bytes = List<u8>()
   for shift in [21, 14, 7] {
     if gap >> shift > 0 { bytes.push(u8(0x80 + (gap >> shift) % 0x80)) }

@@ -2,7 +2,7 @@
 import io
 import tasks
 import ./channels { Channels }
-import ./keyboard { Event }
+import ./keyboard { Event, after_hearing }
 import ./midi { Message, Mixer }
 import ./music { Settings, max_voices }
 
@@ -11,7 +11,12 @@ pub type Format = text | midi | hex
 // This isn't recorded, since a take may be replayed on other equipment.
 pub data Output { format: Format = :text, channels: Channels = channels.all_but_drums }
 
-pub type Printer { settings: Settings, format: Format, mixer: Mixer }
+pub type Printer { settings: Settings, format: Format, pub readonly mixer: Mixer }
+
+// Whether it's ready for the events that come after `score`. Lines of text need no history.
+pub spec fn Printer.has_followed(self, score: [Event]) -> Bool {
+  if @format is :text { @mixer.score.size == 0 } else { @mixer.score == score }
+}
 
 pub fn Printer.new(settings: Settings, output: Output) -> Printer {
   Printer { settings, format: output.format, mixer: Mixer.new(output.channels) }
@@ -20,6 +25,10 @@ pub fn Printer.new(settings: Settings, output: Output) -> Printer {
 // A signal mustn't stop this, or the endings that have been handed over would be lost.
 pub fn Printer.print(edit self, events: [Event]) {
   require every event in events { event.voice < max_voices }
+  proved require @format is :text
+    or every voice: Int { after_hearing(@mixer.score + events, voice) != :confused }
+  claim @format == old @format
+  claim @mixer.score == if @format is :text { old @mixer.score } else { old @mixer.score + events }
 
   bytes = match @format {
     :text => events.map(event => line(@settings, event)).join("").into_bytes()

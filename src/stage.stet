@@ -4,6 +4,7 @@ import io
 import tasks
 import ./band { Band }
 import ./keyboard { after_hearing }
+import ./midi { after_receiving }
 import ./music { Settings, Step }
 import ./printer { Output, Printer }
 import ./readings { Reading, ReadingStep }
@@ -23,6 +24,7 @@ pub type Stage {
   pub readonly pause_count: Size = 0,  // since the last reading was played
   failure: io.Error? = none,           // on its way from the task that `attend` starts
 }
+  claim @printer.has_followed(@band.keys.score)
 
 // Runs a performance, and then ends the notes that are still sounding, even if `show` failed.
 pub fn perform<E>(
@@ -126,10 +128,15 @@ fn Stage.suspend(edit self, step: Step) {
   }
 }
 
+pub spec fn Stage.has_released_every_key(self) -> Bool {
+  every channel: Int, pitch: Int { after_receiving(@printer.mixer.sent, channel, pitch) == :up }
+}
+
 pub fn Stage.pause(edit self, step: Step) {
   require step >= @next_step()
   claim @next_step() == old @next_step()
   claim every voice: Int { after_hearing(@band.keys.score, voice) == :silent }
+  claim @has_released_every_key()
   claim if succeeds {
     after Band.pause returned endings { Printer.print(events: endings) returned _ }
   }
@@ -184,16 +191,16 @@ pub fn Stage.play(edit self, reading: Reading) {
 
 fn Stage.close(edit self) {
   claim Band.finish called
+  claim @has_released_every_key()
   claim if succeeds {
     after Band.finish returned endings { Printer.print(events: endings) returned _ }
   }
 
-  events = @band.finish()
   tasks.uncanceled(forever, () => {
     @sleep_until(@next_step())
     @wait_if_missed(@next_step())
-  })
+  }) catch Interrupted(_) {}  // The notes have to end, however that wait does.
 
-  @printer.print(events)
+  @printer.print(@band.finish())
   suspension.stop_if_asked(@band.keys)
 }
