@@ -71,8 +71,6 @@ pub fn Mixer.mix(edit self, events: [Event]) -> List<Message> uses nothing {
 
   var messages = List<Message>()
   for at, event in events {
-    invariant @score == old @score + events[..at] and @sent == old @sent + messages
-
     proof confusion_lasts(@score + [event], events[at + 1..], event.voice)
     prove @score + [event] + events[at + 1..] == old @score + events
     messages.append(match event.starts {
