@@ -1,0 +1,126 @@
+#!/usr/bin/env python3
+"""Tries the built program's MIDI, $PROGRAM, with a real terminal, a named pipe and a long take."""
+import contextlib
+import json
+import os
+import pty
+import resource
+import signal
+import subprocess
+import time
+
+PROGRAM = os.environ["PROGRAM"]
+
+
+def contents(path):
+    with open(path, "rb") as file:
+        return file.read()
+
+
+def wait_for(what, condition):
+    deadline = time.monotonic() + 30
+    while True:
+        with contextlib.suppress(FileNotFoundError):
+            if found := condition():
+                return found
+        assert time.monotonic() < deadline, f"timed out waiting for {what}"
+        time.sleep(0.05)
+
+
+def check_every_key_released(raw):
+    assert raw and len(raw) % 3 == 0
+    down = set()
+    for status, pitch in zip(raw[::3], raw[1::3]):
+        key = (status & 15, pitch)
+        assert status >> 4 == (8 if key in down else 9), key
+        down ^= {key}
+    assert not down, down
+
+
+def replayed(take):
+    return subprocess.check_output([PROGRAM, "replay", take, "--fast", "--output=midi", "--channels=1"])
+
+
+def exported(take):
+    assert subprocess.check_output([PROGRAM, "export", take, f"{take}.mid", "--channels=1"]) == b""
+    file, at, events = contents(f"{take}.mid"), 29, bytearray()
+    assert int.from_bytes(file[18:22], "big") == len(file) - 22
+    while at < len(file):
+        while file[at] >= 0x80:
+            at += 1
+        events += file[at + 1:at + 4]
+        at += 4
+    assert events.endswith(b"\xff\x2f\0")
+    return events[:-3]
+
+
+def a_synthesizer_on_a_named_pipe_hears_the_endings_at_ctrl_z():
+    """This is README.md's recipe, typed at a terminal, with cat as the synthesizer."""
+    shell, terminal = pty.fork()
+    if shell == 0:
+        os.execlp("env", "env", "HISTFILE=", "bash", "--norc", "-i")
+    try:
+        os.write(terminal, b'"$PROGRAM" play $$ refused --output midi; echo $? > status\n')
+        assert wait_for("the refusal", lambda: contents("status")) == b"2\n"
+        assert not os.path.exists("refused")
+
+        os.write(terminal, b"for i in 1 2 3 4 5 6; do sleep 100 & done\n"
+                           b"mkfifo notes; cat < notes > heard &\n"
+                           b'"$PROGRAM" play $$ live --output midi --channels 1 > notes\n')
+        wait_for("some notes", lambda: len(contents("heard")) > 60)
+        os.write(terminal, b"\x1a" b"echo $? > stopped\n")
+        assert int(wait_for("it to stop", lambda: contents("stopped"))) == 128 + signal.SIGSTOP
+        wait_for("the endings", lambda: contents("heard") == replayed("live"))
+        so_far = contents("heard")
+        check_every_key_released(so_far)
+
+        os.write(terminal, b"fg\n")
+        wait_for("more notes", lambda: len(contents("heard")) > len(so_far) + 60)
+        os.write(terminal, b"\x03" b"echo $? > ended\n")
+        assert int(wait_for("it to end", lambda: contents("ended"))) == 128 + signal.SIGINT
+        wait_for("the last endings", lambda: contents("heard") == replayed("live"))
+        check_every_key_released(contents("heard"))
+        assert exported("live") == contents("heard")
+    finally:
+        os.kill(shell, signal.SIGHUP)  # The shell passes this on to its jobs.
+        os.close(terminal)
+        os.waitpid(shell, 0)
+
+
+def write_an_hour_of_busy_voices(path):
+    with open(path, "w") as take:
+        settings = {"tempo": 120, "key": "c", "scale": "major", "voices": 16}
+        print(json.dumps({"version": 3, "settings": settings}), file=take)
+        for step in range(8 * 3600):
+            processes = [{"pid": pid, "started": 1, "parent": 0, "name": "yes", "cpu_ms": 125 * step,
+                          "memory_kib": 1000} for pid in range(1, 17)]
+            print(json.dumps({"step": step, "processes": processes}), file=take)
+
+
+def a_long_take_is_exported_whole_or_not_at_all():
+    write_an_hour_of_busy_voices("long")
+    raw = replayed("long")
+    check_every_key_released(raw)
+    assert exported("long") == raw
+
+    os.mkdir("empty")
+    limited = subprocess.run(
+        [PROGRAM, "export", "long", "empty/out"], stderr=subprocess.PIPE,
+        preexec_fn=lambda: resource.setrlimit(resource.RLIMIT_FSIZE, (1000, 1000)))
+    assert limited.returncode == 1 and b"too large" in limited.stderr and not os.listdir("empty")
+
+    # A signal to a whole pipeline also ends the input, which mustn't pass for the take's end.
+    exporter = subprocess.Popen([PROGRAM, "export", "/dev/stdin", "empty/out"], stdin=subprocess.PIPE)
+    exporter.stdin.writelines(contents("long").splitlines(keepends=True)[:2000])
+    exporter.stdin.flush()
+    exporter.send_signal(signal.SIGINT)
+    exporter.stdin.close()
+    assert exporter.wait(30) == -signal.SIGINT and not os.listdir("empty")
+
+
+# The players inherit these, even if the tests were started in the background.
+for inherited in (signal.SIGINT, signal.SIGTSTP, signal.SIGHUP):
+    signal.signal(inherited, signal.SIG_DFL)
+
+a_synthesizer_on_a_named_pipe_hears_the_endings_at_ctrl_z()
+a_long_take_is_exported_whole_or_not_at_all()
