@@ -1327,3 +1327,22 @@ test "no kill, power cut or failing disk leaves part of an export" with scenario
     scenarios.check_all_or_nothing("export take out")
   })
 }
+
+test "if a take can't be read to its end, its export has what came before" with scenarios {
+  with_tool(() => {
+    write_file("take", bulky_take())
+    var salvaged = 0
+    for calls in 0..12 {
+      main_host().edit_disk(disk => { disk.failing_calls = [calls] })
+      outcome = run_command("export take out{calls}")
+      (hex, end) = read_export(read_file_bytes("out{calls}") else continue, 120)
+      expect_every_key_released(hex)
+      if end < 16 {
+        expect outcome.exit_code == 1 and outcome.stderr.contains("take")
+        salvaged += 1
+      }
+    }
+
+    expect salvaged > 0
+  })
+}
