@@ -1,8 +1,9 @@
 # treeplay
 
 An instrument that you play by starting and stopping programs. It follows a shell's descendants on
-Linux, gives each a phrase that varies its parent's, and prints timed notes for a synthesizer. It
-records what it saw, so that the performance can be played again.
+Linux, gives each a phrase that varies its parent's, and sends the notes to a synthesizer, as MIDI
+or as text. It records what it saw, so that the performance can be played again, or saved as a MIDI
+file.
 
 ## Running it
 
@@ -14,8 +15,9 @@ shell that runs a pipeline for six seconds, and then prints the same score from 
     treeplay replay take.jsonl --fast
 
 To perform, run `echo $$` in the shell that you'll type in. In another terminal, give that pid to
-`treeplay play`, and pipe its output to your synthesizer. It plays until that shell exits or you
-press Ctrl-C. It won't overwrite a file. Without `--fast`, a replay is printed in time.
+`treeplay play`, and send its output to [your synthesizer](#reaching-a-synthesizer). It plays until
+that shell exits or you press Ctrl-C. It won't overwrite a file. Without `--fast`, a replay is
+printed in time.
 
 Ctrl-Z ends the notes of a performance or a timed replay, and then suspends it. After `fg` it goes
 on, on the beat. For that, treeplay may send signals. The only one that it sends is SIGSTOP, to
@@ -28,8 +30,51 @@ itself.
 | `--scale` | minor-pentatonic, major-pentatonic, major, minor, dorian, blues, whole-tone | minor-pentatonic |
 | `--voices` | 1 to 16, counting the shell | 8 |
 
+These two aren't recorded, so a take can be replayed on other equipment:
+
+| Option of `play` and `replay` | Values | Default |
+|-|-|-|
+| `--output` | text, midi, hex. midi can't go to a terminal | text |
+| `--channels` | one to sixteen MIDI channels from 1 to 16, as in `3,16`. It needs midi or hex | 1 to 9, and 11 to 16 |
+
 It exits with 1 for a failure, and 2 for a wrong option. A damaged recording is played up to the
 damage, and that's then reported.
+
+## Reaching a synthesizer
+
+Redirect `--output midi` to a MIDI device:
+
+    treeplay play PID take.jsonl --output midi > /dev/snd/midiC1D0
+
+Or use a named pipe, with any program that reads raw MIDI in place of `synth`:
+
+    mkfifo notes
+    synth < notes &
+    treeplay play PID take.jsonl --output midi --channels 1 > notes
+
+Either way, the synthesizer keeps running through Ctrl-Z, so it hears the notes end. Start it as a
+job of its own, at a prompt as above or in another terminal. In `treeplay … | synth`, or in one
+script, Ctrl-Z would stop them both.
+
+Voice 1 takes the first of the channels, and the list starts over when it runs out. So by default,
+voice 16 shares channel 1. **A receiver needs polyphony when voices share its channel.** When they
+share a pitch there too:
+
+- Those that start it at the same step send one note-on, with the highest of their velocities.
+- If it's still held from an earlier step, a note-off goes just before, so it's struck again.
+- Only the last of them to end it sends a note-off.
+
+## Saving a MIDI file
+
+    treeplay export take.jsonl take.mid --channels 3,16
+
+This writes the messages of a replay as a Standard MIDI File, of format 0 with 96 ticks a beat. It
+has the take's tempo, and ends one step after the last reading.
+
+It writes nothing if take.mid exists, if the recording's first line can't be read, or if a gap is
+over the format's 268,435,455 ticks, which is 16 days at the default tempo. After any later damage,
+the file has what came before, with every note ended, and the damage is reported. An export that's
+interrupted, or whose write fails, leaves no partial take.mid.
 
 ## What you hear
 
@@ -50,14 +95,21 @@ before, so what you do is heard within two steps.
 
 ## What it prints
 
-Each line is an event, and is printed when it's due:
+By default each line is an event, and is printed when it's due:
 
     MILLISECONDS on VOICE PITCH VELOCITY PID NAME
     MILLISECONDS off VOICE PITCH
 
-Time counts from the start of the performance. Voices are numbered from 1, which is the shell, and
-can be used as MIDI channels. Pitch and velocity are MIDI's, so 60 is middle C. In a name, `_`
-stands for a space or anything else that isn't visible ASCII.
+Time counts from the start of the performance. Voices are numbered from 1, which is the shell. Pitch
+and velocity are MIDI's, so 60 is middle C. In a name, `_` stands for a space or anything else that
+isn't visible ASCII.
+
+`--output midi` sends three bytes for each message, at the same moments. In hex, a note-on is
+`9n PITCH VELOCITY` and a note-off is `8n PITCH 40`, where n is the channel less one. `--output hex`
+prints each message as a line, after its milliseconds:
+
+    0 90 48 44
+    500 80 48 40
 
 A recording is a line of JSON for the settings, and one for each reading. It grows by about 4.5 MB
 an hour for each process, at the default tempo. New recordings are version 3, and earlier ones replay
@@ -93,6 +145,9 @@ though it has no record of its brief commands' time.
   ancestor's brief commands may go unheard for those two readings.
 - A child's unheard time all arrives at one reading, where more than a core counts as one.
 - Twins are varied independently, so very rarely two draw the same phrase by chance.
+- An export is built in memory, and then written to a hidden file beside its name. SIGKILL or a power
+  cut can leave that file behind. On a disk that has neither hard links nor an exclusive rename, such
+  as some shared folders, an export could replace a file that's created in the instant before it.
 - Pipes are seen on Linux 5.14 or later.
 
 ## What's proved, and what's tested
@@ -113,6 +168,14 @@ These are proved of the events that are worked out from any readings:
 - A note is played by the process that has its voice. Its octave is the one for the memory of just
   the running processes whose nearest sounding ancestor that is, counting itself.
 
+These are proved of the MIDI messages that are worked out from those events, in a performance, a
+replay or an export. Their velocities, steps and bytes are only tested.
+
+- On each channel, a pitch's note-ons and note-offs alternate. After each event, it's sounding exactly
+  when the score has a voice on that channel holding it.
+- Every note-on has had its note-off after a pause, when a performance closes, and before an export
+  is saved.
+
 These are proved of the parts that they name. How the parts are put together is only tested.
 
 - No process has two voices, and no running process is folded while a voice is free. Each voice adds
@@ -132,10 +195,12 @@ These are proved of the parts that they name. How the parts are put together is 
 - The function that stops treeplay is only given a keyboard whose notes have all ended. That Ctrl-Z
   does stop it, and how soon, is only tested.
 - A reading's JSON reads back unchanged, as do the settings.
+- A time in a MIDI file takes the fewest bytes, and reads back unchanged.
 
-The compiler checks that the code that turns readings into events can't use the clock, files or the
-system's random numbers. It also checks that the only way to open a file for writing is to create it
-under a free name, so no recording is overwritten, and that only src/suspension.stet sends signals.
+The compiler checks that the code that turns readings into events and messages can't use the clock,
+files or the system's random numbers. It also checks that the only way to write a file is to create
+it under a free name, so none is overwritten (but see Limits), and that only src/suspension.stet
+sends signals.
 
 Everything else is only tested:
 
@@ -152,6 +217,9 @@ Everything else is only tested:
 | That the notes end at each signal, even in a stall, and at a full disk or a damaged recording | src/main.tests, and test/live.py for some real signals |
 | That a finished recording survives a power cut | src/main.tests |
 | That a replay matches its performance byte for byte | src/main.tests and test/live.py |
+| That messages follow the score's lines, and are the same in a performance, its replay and its export | src/midi.tests, and src/main.tests against a model |
+| An export's bytes, and that it's written whole or not at all | src/midi_file.tests, src/main.tests and test/midi.py |
+| That a named pipe's reader gets the endings at a terminal's Ctrl-Z | test/midi.py. No real synthesizer or sequencer has been tried |
 | That a kept recording's score never changes | test/kept_scores.py |
 
 A few assumptions are checked at run time, and would end the program with its notes hanging. Each is
