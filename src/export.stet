@@ -1,12 +1,10 @@
 // Saves a recording's messages as a MIDI file.
 import io
-import tasks
 import ./band { Band }
 import ./channels { Channels }
 import ./midi { Mixer, after_receiving }
 import ./midi_file { Track }
 import ./replay { Damaged, Tape }
-import ./stage { Interrupted }
 
 // A performance that's played into a track.
 type Session { band: Band, mixer: Mixer, track: Track }
