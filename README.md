@@ -169,7 +169,8 @@ These are proved of the events that are worked out from any readings:
   the running processes whose nearest sounding ancestor that is, counting itself.
 
 These are proved of the MIDI messages that are worked out from those events, in a performance, a
-replay or an export. Their velocities, steps and bytes are only tested.
+replay or an export. Their velocities, steps and bytes are only tested, as is that they use the list
+of channels that was given, and that they all reach the output.
 
 - On each channel, a pitch's note-ons and note-offs alternate. After each event, it's sounding exactly
   when the score has a voice on that channel holding it.
