@@ -1,7 +1,10 @@
 # Notes
 
 ## Open questions about the spec
-None.
+- Should a note that `--range` moves keep its own velocity and ending when it lands on a pitch that
+  another voice has on the same channel? The ticket says that a moved note keeps its timing and
+  velocity, but one key can't play two notes without breaking rule 9. So they share it, as any two
+  notes of one pitch do: the louder is heard if they start together, and the later ending counts.
 
 ## Rules that must always hold
 1. No note is left hanging. Every note that starts also ends, even if its process vanishes or the
@@ -16,9 +19,13 @@ None.
 7. No existing file is ever overwritten.
 8. No note is left sounding while Ctrl-Z has treeplay stopped, and no note ends twice.
 9. On each MIDI channel, a pitch's note-ons and note-offs alternate, ending with an off. After each
-   step, it's sounding exactly when the score has a voice on that channel holding it.
-10. With the same channels, a performance, its replay left to run, and its export have the same
-    messages at the same steps.
+   step, it's sounding exactly when the score has a voice on that channel holding a note that's
+   played at that pitch, once it's been brought into the range.
+10. With the same channels and range, a performance, its replay left to run, and its export have the
+    same messages at the same steps.
+11. No message has a pitch outside the range.
+12. A note only ever moves by whole octaves, and only if it was outside the range. So without
+    `--range`, none moves.
 
 ## Other rules
 - An old recording keeps its faults. In versions 1 and 2, a process's load leaves out the children
@@ -68,6 +75,8 @@ None.
   can lose some or all of it.
 - A list of channels has only digits and single commas. So `03` is 3, and `+3`, `3,` and `3, 4` are
   wrong options.
+- A range's numbers may have leading zeros, so `048-072` is `48-72`. With text output, even
+  `--range 0-127` is a wrong option.
 - The gap that an export refuses is between two neighboring events of its track, counting the tempo
   and the end. It isn't measured between readings. If the recording is damaged later too, the gap is
   what's reported, and nothing is written.
