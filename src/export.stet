@@ -4,6 +4,7 @@ import ./band { Band }
 import ./channels { Channels }
 import ./midi { Mixer, after_receiving }
 import ./midi_file { Track }
+import ./pitch_range
 import ./replay { Damaged, Tape }
 
 // A performance that's played into a track.
@@ -19,7 +20,7 @@ pub fn export(path: Path, out: Path, chosen: Channels) {
   var tape = Tape.open(path)
   var session = Session {
     band: Band.new(tape.header.settings, tape.header.version),
-    mixer: Mixer.new(chosen),
+    mixer: Mixer.new(chosen, pitch_range.full),
     track: Track.new(tape.header.settings.tempo),
   }
 

@@ -1,8 +1,10 @@
 // Turns a score's events into MIDI messages. A channel has just one key for each pitch, so voices
-// that hold the same one have to share it.
+// that hold the same one have to share it. That includes notes that are octaves apart in the score,
+// if the instrument's range brings them together.
 import ./channels { Channel, Channels }
-import ./keyboard { Event, Velocity, after_hearing, as_heard }
+import ./keyboard { Event, Synthesizer, Velocity, after_hearing, as_heard }
 import ./music { Pitch, Step, max_voices }
+import ./pitch_range { PitchRange }
 
 // A note-on, or a note-off if `velocity` is none.
 pub data Message { step: Step, channel: Channel, pitch: Pitch, velocity: Velocity? }
@@ -31,11 +33,21 @@ pub spec fn after_receiving(messages: [Message], channel: Int, pitch: Int) -> Ke
   }
 }
 
-spec fn has_holder(score: [Event], list: [Channel], channel: Int, pitch: Int) -> Bool {
+spec fn is_played_at(voice: Synthesizer, range: PitchRange, pitch: Int) -> Bool {
+  voice is :sounding(written) and 0 <= written <= 127 and range.fit(written) == pitch
+}
+
+spec fn has_holder(
+  score: [Event],
+  list: [Channel],
+  range: PitchRange,
+  channel: Int,
+  pitch: Int,
+) -> Bool {
   require list.size > 0
 
   any voice in 0..max_voices {
-    list[voice % list.size] == channel and after_hearing(score, voice) == :sounding(pitch)
+    list[voice % list.size] == channel and is_played_at(after_hearing(score, voice), range, pitch)
   }
 }
 
@@ -43,6 +55,7 @@ spec fn has_holder(score: [Event], list: [Channel], channel: Int, pitch: Int) ->
 // `sent` is every message that has been returned.
 pub type Mixer {
   channels: Channels,
+  range: PitchRange,
   held: List<Event?>,
   pub readonly score: ProofOnly<List<Event>> = proof_only([]),
   pub readonly sent: ProofOnly<List<Message>> = proof_only([]),
@@ -52,14 +65,18 @@ pub type Mixer {
     after_hearing(@score, voice) == as_heard(held) and (held is none or held?.voice == voice)
   }
 
-  // No key is ever confused, and each is down exactly when a voice on its channel holds its pitch.
+  // No key is ever confused, and each is down exactly when a voice on its channel holds a note
+  // that's played at its pitch.
   claim every channel: Int, pitch: Int {
     after_receiving(@sent, channel, pitch)
-      == if has_holder(@score, @channels.list, channel, pitch) { :down } else { :up }
+      == if has_holder(@score, @channels.list, @range, channel, pitch) { :down } else { :up }
   }
 
-pub fn Mixer.new(take chosen: Channels) -> Mixer {
-  Mixer { channels: chosen, held: List<Event?>.filled(max_voices, none) }
+  // The instrument is never sent a pitch that it can't play.
+  claim every message in @sent { @range.has(message.pitch) }
+
+pub fn Mixer.new(take chosen: Channels, range: PitchRange) -> Mixer {
+  Mixer { channels: chosen, range, held: List<Event?>.filled(max_voices, none) }
 }
 
 // Returns the messages for a score's next events. Notes that start together have to come in one
@@ -143,7 +160,8 @@ fn Mixer.is_just_struck(self, start: Event) -> Bool {
 }
 
 fn Mixer.share_a_key(self, a: Event, b: Event) -> Bool {
-  a.pitch == b.pitch and @channels.of_voice(a.voice) == @channels.of_voice(b.voice)
+  @range.fit(a.pitch) == @range.fit(b.pitch)
+    and @channels.of_voice(a.voice) == @channels.of_voice(b.voice)
 }
 
 fn Mixer.are_in_unison(self, a: Event, b: Event) -> Bool { a.step == b.step and @share_a_key(a, b) }
@@ -152,7 +170,7 @@ fn Mixer.message(self, event: Event, velocity: Velocity?) -> Message {
   Message {
     step: event.step,
     channel: @channels.of_voice(event.voice),
-    pitch: event.pitch,
+    pitch: @range.fit(event.pitch),
     velocity,
   }
 }

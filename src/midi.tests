@@ -4,18 +4,19 @@ import ./music { Degree }
 import ./readings { Identity }
 import ./samples { c_major }
 
-// Degree 0 is the pitch 3c, and 1 is 3e.
+// Degree 0 is the pitch 3c, 1 is 3e, and 7 is 48, an octave above 3c.
 fn strike(degree: Degree, velocity: Velocity = 0x50) -> Cue {
   :strike(Note { octave: 4, degree, velocity, player: Identity { pid: 1, started: 1 }, name: "sh" })
 }
 
 // Plays four voices, and returns the messages of each step and then of the ending.
-fn mixed(list: Str, steps: [[Cue; 4]]) -> List<Text> {
+fn mixed(list: Str, steps: [[Cue; 4]], range: Str = "0-127") -> List<Text> {
   var keys = Keyboard.new(c_major), batches = List<List<Event>>()
   for step, cues in steps { batches.push(keys.play(step, cues)) }
   batches.push(keys.finish(steps.size))
 
-  var mixer = Mixer.new(Channels.read(list) else panic("it isn't a list of channels"))
+  chosen = Channels.read(list) else panic("it isn't a list of channels")
+  var mixer = Mixer.new(chosen, PitchRange.read(range) else panic("it isn't a range"))
   batches.map(events => mixer.mix(events).map(message => codec.hex(message.bytes())).join(" "))
 }
 
@@ -47,4 +48,28 @@ test "voices on different channels don't share a pitch" {
     [:silence, :hold, :hold, :hold],
     [strike(0), :hold, :hold, :hold],
   ]) == ["903c20 913c30", "803c40", "903c50", "803c40 813c40"]
+}
+
+test "octaves that start together and land on one pitch send one note-on, at the loudest" {
+  (inside, moved) = each((0x70, 0x20), (0x20, 0x70))
+  steps = [[strike(0, inside), strike(7, moved), :hold, :hold]]
+  expect mixed("1", steps, "60-71") == ["903c70", "803c40"]
+  expect mixed("1", steps, "48-59") == ["903070", "803040"]
+}
+
+test "a note that lands on a held pitch strikes it again, and the last to let go ends it" {
+  (earlier, later) = each((0, 7), (7, 0))
+  (first, second) = each((Cue.silence, Cue.hold), (:hold, :silence))
+  steps: [[Cue; 4]; 3] = [
+    [strike(earlier, 0x70), :hold, :hold, :hold],
+    [:hold, strike(later, 0x20), :hold, :hold],
+    [first, second, :hold, :hold],
+  ]
+  expect mixed("1", steps, "60-71") == ["903c70", "803c40 903c20", "", "803c40"]
+}
+
+test "octaves stay apart on different channels, or in a range that has both" {
+  steps = [[strike(0, 0x20), strike(7, 0x30), :hold, :hold]]
+  expect mixed("1,2", steps, "60-71") == ["903c20 913c30", "803c40 813c40"]
+  expect mixed("1", steps, "60-72") == ["903c20 904830", "803c40 804840"]
 }
