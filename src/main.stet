@@ -1,8 +1,8 @@
 // treeplay play PID FILE [--tempo BPM] [--key KEY] [--scale SCALE] [--voices N] [OUTPUT]
 // treeplay replay FILE [--fast] [OUTPUT]
-// treeplay export FILE OUT [--channels LIST]
+// treeplay export FILE OUT [--channels LIST] [--range LOW-HIGH]
 //
-// OUTPUT is [--output text|midi|hex] [--channels LIST].
+// OUTPUT is [--output text|midi|hex] [--channels LIST] [--range LOW-HIGH].
 
 // A panic would leave the synthesizer's notes hanging.
 must only panic explicitly
@@ -15,6 +15,7 @@ import ./export
 import ./live
 import ./midi_file
 import ./music { Key, Scale, Settings, Tempo, VoiceCount }
+import ./pitch_range { PitchRange }
 import ./printer { Format, Output }
 import ./procfs
 import ./replay
@@ -47,16 +48,19 @@ data Play {
   voices: VoiceCount = 8,            // the most that can sound at once, counting the shell
   output: Format = :text,            // the score's lines, raw MIDI, or MIDI in hex
   channels: Channels?,               // the voices' MIDI channels, as in 3,16 (default: all but 10)
+  range: PitchRange?,                // the instrument's lowest and highest pitches (default: 0-127)
 }
 
 data Replay {
   fast: Bool,              // print the whole score without waiting
   output: Format = :text,  // the score's lines, raw MIDI, or MIDI in hex
   channels: Channels?,     // the voices' MIDI channels, as in 3,16 (default: all but 10)
+  range: PitchRange?,      // the instrument's lowest and highest pitches (default: 0-127)
 }
 
 data Export {
   channels: Channels?,  // the voices' MIDI channels, as in 3,16 (default: all but 10)
+  range: PitchRange?,   // the instrument's lowest and highest pitches (default: 0-127)
 }
 
 Command is cli.Cli
@@ -66,37 +70,51 @@ Play is cli.Cli {
   key as "--key",
   scale as "--scale",
   output as "--output",
-  channels as "--channels LIST"
+  channels as "--channels LIST",
+  range as "--range LOW-HIGH"
 }
 
-Replay is cli.Cli { output as "--output", channels as "--channels LIST" }
-Export is cli.Cli { channels as "--channels LIST" }
+Replay is cli.Cli {
+  output as "--output", channels as "--channels LIST", range as "--range LOW-HIGH"
+}
 
-fn choose_output(format: Format, chosen: Channels?) -> Output {
+Export is cli.Cli { channels as "--channels LIST", range as "--range LOW-HIGH" }
+
+fn choose_output(format: Format, chosen: Channels?, range: PitchRange?) -> Output {
   if format is :text and chosen is not none {
     fail cli.invalid("treeplay", "--channels needs --output midi or --output hex")
+  }
+
+  if format is :text and range is not none {
+    fail cli.invalid("treeplay", "--range needs --output midi or --output hex")
   }
 
   if format is :midi and Terminal.is_terminal(:output) {
     fail cli.invalid("treeplay", "--output midi can't go to a terminal, so redirect it")
   }
 
-  Output { format, channels: chosen else channels.all_but_drums }
+  Output {
+    format,
+    channels: chosen else channels.all_but_drums,
+    range: range else pitch_range.full,
+  }
 }
 
 fn run(command: Command) {
   match command {
     :play(pid, file, options) => {
       Play { tempo, key, scale, voices, .. } = options
-      output = choose_output(options.output, options.channels)
+      output = choose_output(options.output, options.channels, options.range)
       live.play(pid, file.path(), Settings { tempo, key, scale, voices }, output)
     }
     :replay(file, options) => {
-      output = choose_output(options.output, options.channels)
+      output = choose_output(options.output, options.channels, options.range)
       replay.replay(file.path(), if options.fast { :at_once } else { :in_time }, output)
     }
-    :export(file, out, options) =>
-      export.export(file.path(), out.path(), options.channels else channels.all_but_drums)
+    :export(file, out, options) => {
+      chosen = options.channels else channels.all_but_drums
+      export.export(file.path(), out.path(), chosen, options.range else pitch_range.full)
+    }
   }
 }
 

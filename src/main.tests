@@ -1029,6 +1029,38 @@ test "a shared pitch ends once at a pause, and once at damage" with scenarios {
   })
 }
 
+// These processes are there at steps 0 and 6.
+fn two_readings(processes: [Process]) -> Text {
+  take_of(3, [0, 6].map(step => Reading { step, processes }), usual)
+}
+
+test "a note outside the range moves down or up into it" with scenarios {
+  (memory_kib, range, messages) = each(
+    (1000, "48-72", "0 90 48 44, 500 80 48 40, 750 90 46 38, 875 80 46 40"),
+    (1_048_576, "46-84", "0 90 30 44, 500 80 30 40, 750 90 2e 38, 875 80 2e 40"),
+    (1000, "116-127", "0 90 78 44, 500 80 78 40, 750 90 76 38, 875 80 76 40"),
+  )
+  shell = Process { ..process(1, "sh"), memory_kib }
+  expect_hex(two_readings([shell]), "--range {range}", messages)
+}
+
+test "one range covers every channel" with scenarios {
+  processes: List<Process> = [
+    Process { ..process(1, "sh"), memory_kib: 20_000 },
+    process(2, "yes"),
+    Process { ..process(3, "cat"), memory_kib: 1_048_576 },
+  ]
+  settings = Settings { ..usual, tempo: 100, key: :a, scale: :dorian }
+  expect_hex(
+    take_of(3, [0, 1, 6].map(step => Reading { step, processes }), settings),
+    "--channels 3,16,5 --range 48-72",
+    """
+      0 92 39 44, 0 9f 47 44, 0 94 3b 44, 600 82 39 40, 600 8f 47 40, 600 84 3b 40
+      900 92 40 38, 1050 82 40 40
+      """,
+  )
+}
+
 test "a wrong choice of output is refused before any file is created" with scenarios {
   command = each("play 7000 new", "replay take --fast")
   (options, word) = each(
@@ -1036,6 +1068,11 @@ test "a wrong choice of output is refused before any file is created" with scena
     ("--output hex --channels=", "channels"),
     ("--channels 1", "channels"),
     ("--output text --channels {channels.all_but_drums}", "channels"),
+    ("--output hex --range 60-70", "range"),
+    ("--output hex --range -1-72", "range"),
+    ("--output hex --range=", "range"),
+    ("--range 48-72", "range"),
+    ("--output text --range 0-127", "range"),
     ("--output wav", "output"),
     ("--output midi", "terminal"),
   )
@@ -1228,6 +1265,16 @@ test "an export is written once, and never over another file" with scenarios {
   })
 }
 
+test "an export keeps to the range" with scenarios {
+  file = "4d546864 00000006 000000010060 4d54726b 0000001b 00ff510307a120"
+    + "00903044 60803040 30903a38 18803a40 00ff2f00"
+  with_tool(() => {
+    write_file("take", two_readings([process(1, "sh")]))
+    expect run_command("export take out --range 48-59") == CommandResult {}
+    expect codec.hex(exported()) == file.replace(" ", "")
+  })
+}
+
 test "a file that appears during an export isn't overwritten" with scenarios {
   with_tool(() => {
     write_file("take", short_take())
@@ -1258,6 +1305,7 @@ test "an export that's refused writes nothing" with scenarios {
     (far_apart, "take out", 1, "268,435,455"),
     (far_apart + "damage", "take out", 1, "268,435,455"),
     (short_take(), "take out --channels 1,17", 2, "channels"),
+    (short_take(), "take out --range 60-128", 2, "range"),
     (short_take(), "take out --output midi", 2, "output"),
   )
   with_tool(() => {
