@@ -1121,37 +1121,51 @@ fn without_times(hex_lines: [Str]) -> Text {
   hex_lines.map(line => line.words().list()[1..].join("")).join("")
 }
 
-test "any take's messages follow its score, in hex, raw and exported, on any channels" (
+fn midi_options(list: Str, range: PitchRange?) -> Text {
+  if range is some(chosen) { "--channels {list} --range {chosen}" } else { "--channels {list}" }
+}
+
+// What the model makes of the take's text score.
+fn modeled_hex(list: Str, range: PitchRange?) -> Text {
+  score = run_command("replay take --fast").stdout
+  if range is some(chosen) { as_hex(score, list, "{chosen}") } else { as_hex(score, list) }
+}
+
+fn range_of(text: Str) -> PitchRange { PitchRange.read(text) else panic("it isn't a range") }
+
+test "any take's messages follow its score, in hex, raw and exported, on any channels and range" (
   version: Version,
   settings: Settings,
   scenes: Scenes,
   chosen: Channels,
+  drawn_range: PitchRange,
 ) with scenarios {
   set_time_limit(120s)
   list = each("7", "{chosen}")
+  range: PitchRange? = each(none, drawn_range)
+  options = midi_options(list, range)
   readings = drawn_readings(scenes)
   with_tool(() => {
     write_file("take", take_of(version, readings, settings))
-    hex = as_hex(run_command("replay take --fast").stdout, list)
-    expect run_command("replay take --fast --output hex --channels {list}")
-      == CommandResult { stdout: hex }
+    hex = modeled_hex(list, range)
+    expect run_command("replay take --fast --output hex {options}") == CommandResult { stdout: hex }
     expect_every_key_released(hex)
 
-    raw = start_command("replay take --fast --output midi --channels {list}")
+    raw = start_command("replay take --fast --output midi {options}")
     expect raw.wait_for_exit(1s) == 0
     expect codec.hex(raw.stdout_bytes()) == without_times(hex.lines())
 
-    expect run_command("export take out --channels {list}") == CommandResult {}
+    expect run_command("export take out {options}") == CommandResult {}
     end = if readings.last() is some(last) { last.step + 1 } else { 0 }
     expect read_export(exported(), settings.tempo) == (hex, end)
   })
 }
 
 // Starts to play eight voices on one channel, so that some share a pitch. A step is 125 ms.
-fn start_crowd(format: Str) -> HostProcess {
+fn start_crowd(format: Str, range: PitchRange? = none) -> HostProcess {
   write_file("/proc/7000/stat", stat(7000, "sh", 1))
   for pid in 7001..7008 { write_file("/proc/{pid}/stat", stat(pid, "sleep", 7000)) }
-  player = start_command("play 7000 take --output {format} --channels 4")
+  player = start_command("play 7000 take --output {format} {midi_options("4", range)}")
   while player.stdout_bytes().is_empty() {
     expect player.exit_code() is none
     _ = tasks.sleep(1ms)
@@ -1159,8 +1173,6 @@ fn start_crowd(format: Str) -> HostProcess {
 
   player
 }
-
-fn crowd_in_hex() -> Text { as_hex(run_command("replay take --fast").stdout, "4") }
 
 test "raw messages are sent when their lines would have been, live and in a replay" with scenarios {
   is_replay = each(false, true)
@@ -1182,7 +1194,7 @@ test "raw messages are sent when their lines would have been, live and in a repl
     player.signal(:int)
     expect player.wait_for_exit(1s) == 130
     expect read_file("take")?.lines().first() == encode_settings(usual)
-    hex = crowd_in_hex()
+    hex = modeled_hex("4", none)
     for step, bytes in sent {
       expect bytes == without_times(hex.lines().filter(line => ms_of(line) <= 125 * step))
     }
@@ -1193,8 +1205,10 @@ test "shared pitches end at Ctrl-Z, and however the performance ends" (delays_ms
     with scenarios {
   set_time_limit(120s)
   (ending, exit_code) = each(("shell", 0), ("signal", 143), ("failure", 1))
+  range: PitchRange? = each(none, range_of("48-59"))
+  options = midi_options("4", range)
   with_tool(() => {
-    player = start_crowd("hex")
+    player = start_crowd("hex", range)
     wait(Duration.from_ms(delays_ms[0]))
     player.signal(:tstp)
     wait(300ms)
@@ -1209,10 +1223,27 @@ test "shared pitches end at Ctrl-Z, and however the performance ends" (delays_ms
 
     expect player.wait_for_exit(1s) == exit_code
     expect_every_key_released(player.stdout())
-    expect player.stdout() == crowd_in_hex()
-    expect run_command("replay take --output hex --channels 4").stdout == player.stdout()
-    expect run_command("export take out --channels 4") == CommandResult {}
+    expect player.stdout() == modeled_hex("4", range)
+    expect run_command("replay take --output hex {options}").stdout == player.stdout()
+    expect run_command("export take out {options}") == CommandResult {}
     expect read_export(exported(), 120).0 == player.stdout()
+  })
+}
+
+test "the range isn't recorded" with scenarios {
+  ranges: List<PitchRange?> = [none, range_of("48-59")]
+  with_tool(() => {
+    var takes = List<Text>()
+    for range in ranges {
+      player = start_crowd("hex", range)
+      wait(560ms)
+      player.signal(:int)
+      expect player.wait_for_exit(1s) == 130
+      takes.push(read_file("take") else panic("nothing was recorded"))
+      remove_file("take")
+    }
+
+    expect takes[0] == takes[1]
   })
 }
 
@@ -1226,9 +1257,10 @@ test "a replay ends a shared pitch once, whenever it's suspended or interrupted"
     children: 127,
   })
 
+  range: PitchRange? = each(none, range_of("48-59"))
   with_tool(() => {
     write_file("take", take_of(version, drawn_readings(scenes), usual))
-    player = start_command("replay take --output hex --channels 4")
+    player = start_command("replay take --output hex {midi_options("4", range)}")
     wait(10ms + Duration.from_ms(delays_ms[0]) * 4)
     player.signal(:tstp)
     wait(300ms)

@@ -8,14 +8,22 @@ fn Line.key(self) -> (Int, Int) { (@channel, @pitch) }
 
 fn number(word: Str) -> Int { word.to_int() else panic("it isn't a number") }
 
-fn parse(line: Str, channels: [Int]) -> Line {
+fn move_inside(pitch: Int, range: Str) -> Int {
+  ends = range.split('-').map(number)
+  var moved = pitch
+  while moved < ends[0] { moved += 12 }
+  while moved > ends[1] { moved -= 12 }
+  moved
+}
+
+fn parse(line: Str, channels: [Int], range: Str) -> Line {
   words = line.words().list()
   voice = number(words[2])
   Line {
     ms: number(words[0]),
     voice,
     channel: channels[(voice - 1) % channels.size],
-    pitch: number(words[3]),
+    pitch: move_inside(number(words[3]), range),
     velocity: if words[1] == "on" { number(words[4]) } else { none },
   }
 }
@@ -27,9 +35,9 @@ fn is_held(lines: [Line], key: (Int, Int)) -> Bool {
 }
 
 // Returns what `--output hex` should print in place of a score.
-pub fn as_hex(score: Str, channel_list: Str) -> Text {
+pub fn as_hex(score: Str, channel_list: Str, range: Str = "0-127") -> Text {
   channels = channel_list.split(',').map(number)
-  lines = score.lines().map(line => parse(line, channels))
+  lines = score.lines().map(line => parse(line, channels, range))
   var hex = ""
   for at, line in lines {
     key = "{(line.channel - 1).hex(1)} {line.pitch.hex(2)}"

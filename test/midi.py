@@ -37,13 +37,15 @@ def check_every_key_released(raw):
     assert not down, down
 
 
-def replayed(take):
-    return subprocess.check_output([PROGRAM, "replay", take, "--fast", "--output=midi", "--channels=1"])
+def replayed(take, *options):
+    return subprocess.check_output(
+        [PROGRAM, "replay", take, "--fast", "--output=midi", "--channels=1", *options])
 
 
-def exported(take):
-    assert subprocess.check_output([PROGRAM, "export", take, f"{take}.mid", "--channels=1"]) == b""
+def exported(take, *options):
+    assert subprocess.check_output([PROGRAM, "export", take, f"{take}.mid", "--channels=1", *options]) == b""
     file, at, events = contents(f"{take}.mid"), 29, bytearray()
+    os.remove(f"{take}.mid")
     assert int.from_bytes(file[18:22], "big") == len(file) - 22
     while at < len(file):
         while file[at] >= 0x80:
@@ -102,6 +104,11 @@ def a_long_take_is_exported_whole_or_not_at_all():
     raw = replayed("long")
     check_every_key_released(raw)
     assert exported("long") == raw
+
+    narrow = replayed("long", "--range=48-59")
+    check_every_key_released(narrow)
+    assert set(narrow[1::3]) == {48 + pitch % 12 for pitch in raw[1::3]}
+    assert exported("long", "--range=48-59") == narrow
 
     os.mkdir("empty")
     limited = subprocess.run(
