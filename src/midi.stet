@@ -56,10 +56,12 @@ spec fn has_holder(
 pub type Mixer {
   channels: Channels,
   range: PitchRange,
+  fitted: [Pitch; 128],  // where each pitch is played, which is asked for every pair of notes
   held: List<Event?>,
   pub readonly score: ProofOnly<List<Event>> = proof_only([]),
   pub readonly sent: ProofOnly<List<Message>> = proof_only([]),
 }
+  claim every pitch: Pitch { @fitted[pitch] == @range.fit(pitch) }
   claim @held.size == max_voices
   claim every voice, held in @held {
     after_hearing(@score, voice) == as_heard(held) and (held is none or held?.voice == voice)
@@ -76,7 +78,9 @@ pub type Mixer {
   claim every message in @sent { @range.has(message.pitch) }
 
 pub fn Mixer.new(take chosen: Channels, range: PitchRange) -> Mixer {
-  Mixer { channels: chosen, range, held: List<Event?>.filled(max_voices, none) }
+  var fitted: [Pitch; 128] = [0; 128]
+  for pitch in 0..128 { fitted[pitch] = range.fit(pitch) }
+  Mixer { channels: chosen, range, fitted, held: List<Event?>.filled(max_voices, none) }
 }
 
 // Returns the messages for a score's next events. Notes that start together have to come in one
@@ -160,7 +164,7 @@ fn Mixer.is_just_struck(self, start: Event) -> Bool {
 }
 
 fn Mixer.share_a_key(self, a: Event, b: Event) -> Bool {
-  @range.fit(a.pitch) == @range.fit(b.pitch)
+  @fitted[a.pitch] == @fitted[b.pitch]
     and @channels.of_voice(a.voice) == @channels.of_voice(b.voice)
 }
 
@@ -170,7 +174,7 @@ fn Mixer.message(self, event: Event, velocity: Velocity?) -> Message {
   Message {
     step: event.step,
     channel: @channels.of_voice(event.voice),
-    pitch: @range.fit(event.pitch),
+    pitch: @fitted[event.pitch],
     velocity,
   }
 }
