@@ -30,12 +30,13 @@ itself.
 | `--scale` | minor-pentatonic, major-pentatonic, major, minor, dorian, blues, whole-tone | minor-pentatonic |
 | `--voices` | 1 to 16, counting the shell | 8 |
 
-These two aren't recorded, so a take can be replayed on other equipment:
+These three aren't recorded, so a take can be replayed on other equipment:
 
 | Option of `play` and `replay` | Values | Default |
 |-|-|-|
 | `--output` | text, midi, hex. midi can't go to a terminal | text |
 | `--channels` | one to sixteen MIDI channels from 1 to 16, as in `3,16`. It needs midi or hex | 1 to 9, and 11 to 16 |
+| `--range` | the instrument's lowest and highest MIDI pitches, from 0 to 127, as in `48-72`. It covers at least twelve, and needs midi or hex | `0-127` |
 
 It exits with 1 for a failure, and 2 for a wrong option. A damaged recording is played up to the
 damage, and that's then reported.
@@ -64,9 +65,16 @@ share a pitch there too:
 - If it's still held from an earlier step, a note-off goes just before, so it's struck again.
 - Only the last of them to end it sends a note-off.
 
+If your instrument only has a few octaves, give its lowest and highest pitches, as in
+`--range 48-72`. One range covers every channel. A note outside it moves by the fewest whole octaves
+that bring it inside, so 82 is played as 70, 35 as 59 and 72 as 72. It keeps its voice, timing and
+velocity, but if it lands on a pitch that another voice has on its channel, they share that as above.
+**A narrow range hides some of what memory does to the register,** since notes that are octaves apart
+may be played at one pitch.
+
 ## Saving a MIDI file
 
-    treeplay export take.jsonl take.mid --channels 3,16
+    treeplay export take.jsonl take.mid --channels 3,16 --range 48-72
 
 This writes the messages of a replay as a Standard MIDI File, of format 0 with 96 ticks a beat. It
 has the take's tempo, and ends one step after the last reading.
@@ -170,10 +178,13 @@ These are proved of the events that are worked out from any readings:
 
 These are proved of the MIDI messages that are worked out from those events, in a performance, a
 replay or an export. Their velocities, steps and bytes are only tested, as is that they use the list
-of channels that was given, and that they all reach the output.
+of channels and the range that were given, and that they all reach the output.
 
+- No message has a pitch outside the range.
+- A note inside the range is played at its own pitch, as every note is with `0-127`. Any other moves
+  by the fewest whole octaves that bring it inside.
 - On each channel, a pitch's note-ons and note-offs alternate. After each event, it's sounding exactly
-  when the score has a voice on that channel holding it.
+  when the score has a voice on that channel holding a note that's played at that pitch.
 - Every note-on has had its note-off after a pause, when a performance closes, and before an export
   is saved.
 
@@ -219,6 +230,7 @@ Everything else is only tested:
 | That a finished recording survives a power cut | src/main.tests |
 | That a replay matches its performance byte for byte | src/main.tests and test/live.py |
 | That messages follow the score's lines, and are the same in a performance, its replay and its export | src/midi.tests, and src/main.tests against a model |
+| Which ranges are refused, and that a range isn't recorded | src/pitch_range.tests and src/main.tests |
 | An export's bytes, and that it's written whole or not at all | src/midi_file.tests, src/main.tests and test/midi.py |
 | That a named pipe's reader gets the endings at a terminal's Ctrl-Z | test/midi.py. No real synthesizer or sequencer has been tried |
 | That a kept recording's score never changes | test/kept_scores.py |
