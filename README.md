@@ -160,54 +160,59 @@ though it has no record of its brief commands' time.
 
 ## What's proved, and what's tested
 
-These are proved of the events that are worked out from any readings:
+The proofs are about the notes and messages that treeplay works out, and the times that it gives
+them. It's only tested that it uses the options that you gave, that it plays a note whenever it
+should, and that its output is written correctly and on time. So a live note can ring for longer
+than its score says (see Limits).
 
-- A voice never starts a note over another, or ends one that isn't sounding. The step that closes a
-  performance ends every note, and it's taken whether the performance succeeds or fails.
+These are proved of the score, for any readings:
+
+- A voice never starts a note over another, or ends one that isn't sounding. Every note is ended
+  when a performance closes, whether it succeeded or failed.
 - A note has ended by the first reading in which its process is gone, even if the pid has been
-  reused. So has that of a stopped process, unless it's the shell.
+  reused. The same goes for a stopped process, unless it's the shell.
 - No note lasts more than a beat, however far apart the readings are. That leaves out recordings of
   version 1, which replay as they were performed (see NOTES.md).
-- Every note is in the chosen key and scale, and in one of the chosen number of voices. The tables
-  of keys and scales are only tested.
-- Events are in order of time, though that's only tested for a suspended replay of version 1. A note
-  starts at its reading's step, and ends on a step. A step's time is within a millisecond of the
-  exact one, however long the performance.
-- A note is played by the process that has its voice. Its octave is the one for the memory of just
-  the running processes whose nearest sounding ancestor that is, counting itself.
+- Every note is in the chosen key and scale, and in one of the chosen number of voices. Which notes
+  make up each key and scale is only tested.
+- A note starts at its reading's step, and ends on a step. A step's time is within a millisecond of
+  the exact one, however long the performance.
+- Events are in order of time. For a suspended replay of version 1, that's only tested.
+- A note is played by the process that has its voice. Its octave follows the total memory of that
+  process and those folded into it, leaving out any that are stopped. A process with no voice is
+  *folded* into its nearest ancestor that has one. The sizes at which the octave drops are only tested.
 
-These are proved of the MIDI messages that are worked out from those events, in a performance, a
-replay or an export. Their velocities, steps and bytes are only tested, as is that they use the list
-of channels and the range that were given, and that they all reach the output.
+These are proved of the MIDI messages, in a performance, a replay or an export. Their velocities,
+times and bytes are only tested.
 
 - No message has a pitch outside the range.
 - A note inside the range is played at its own pitch, as every note is with `0-127`. Any other moves
   by the fewest whole octaves that bring it inside.
-- On each channel, a pitch's note-ons and note-offs alternate. After each event, it's sounding exactly
-  when the score has a voice on that channel holding a note that's played at that pitch.
+- On each channel, a pitch's note-ons and note-offs alternate. The pitch is sounding exactly when a
+  voice on that channel is holding a note that's played at it.
 - Every note-on has had its note-off after a pause, when a performance closes, and before an export
   is saved.
 
-These are proved of the parts that they name. How the parts are put together is only tested.
+These are proved of single parts of the program. How the parts are put together is only tested.
 
-- No process has two voices, and no running process is folded while a voice is free. Each voice adds
-  up the load and pipes of the same processes as its memory. How those become density, loudness and
-  answers is only tested.
+- No process has two voices, and no running process is folded while a voice is free. It isn't proved
+  that a process keeps its voice, or which one gets a free voice (see REVIEWS.md).
+- A voice takes its load and pipes from the same processes as its memory. How those become density,
+  loudness and answers is only tested.
 - At every reading, a child's phrase is the one that its parent has then, with exactly three of the
-  sixteen notes moved. Varying a phrase moves none by more than two degrees. A process keeps its
-  phrase from one reading to the next, as long as its name, its parent and that parent's phrase stay
-  the same. In versions 1 and 2, a child varies its parent's phrase when it's first seen or renamed,
-  and otherwise keeps its own.
+  sixteen notes moved, by one or two notes of the scale. It stays the same as long as the child's
+  name, its parent and that parent's phrase do. In versions 1 and 2, a child varies its parent's
+  phrase when it's first seen or renamed, and otherwise keeps its own.
 - The rules for density and register never give fewer notes for more load, or a higher octave for
   more memory.
-- `play` waits for a reading's own step before it saves it, and saves it before it plays it. That
-  the wait takes the right time is only tested.
-- All the events of a step are handed over to be printed, as are the endings of a pause or a close
-  that succeeds. The printing itself is only tested.
-- The function that stops treeplay is only given a keyboard whose notes have all ended. That Ctrl-Z
-  does stop it, and how soon, is only tested.
+- `play` waits for a reading's step, then writes to the recording, and only then plays that reading.
+  A power cut during the performance can still lose what was written (see NOTES.md).
+- All the events that are worked out for a step are passed on to be printed. So are the endings at a
+  pause or a close, unless that fails.
+- At Ctrl-Z, treeplay only agrees to stop once every note in the score has ended. That it does stop
+  then, and how soon, is only tested.
 - A reading's JSON reads back unchanged, as do the settings.
-- A time in a MIDI file takes the fewest bytes, and reads back unchanged.
+- In a MIDI file, the gap between two events is written in the fewest bytes, and reads back unchanged.
 
 The compiler checks that the code that turns readings into events and messages can't use the clock,
 files or the system's random numbers. It also checks that the only way to write a file is to create
@@ -225,7 +230,7 @@ Everything else is only tested:
 | Reading /proc | src/procfs.tests, and test/live.py with real processes |
 | That every event is printed, in the right form | src/main.tests and test/live.py |
 | When each line is printed, also after a suspension or a stalled disk | src/main.tests, on a simulated clock |
-| That slow readings leave idle voices heard, and on the beat | src/stage.tests |
+| That readings that take under a beat leave idle voices heard, and on the beat | src/stage.tests |
 | That the notes end at each signal, even in a stall, and at a full disk or a damaged recording | src/main.tests, and test/live.py for some real signals |
 | That a finished recording survives a power cut | src/main.tests |
 | That a replay matches its performance byte for byte | src/main.tests and test/live.py |
