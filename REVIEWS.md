@@ -62,3 +62,62 @@ Each was seen, and may be as intended.
 - Families of 30,000, deep and wide, and a four-hour take. No `--fast` replay or export took 5 s.
 
 Not tried: a real synthesizer, a stalled disk or a power cut.
+
+## 2027-01-08, a second review, of a14e7df
+
+This looked where the first didn't, above all at how pipes sound. It found two bugs there. Neither
+leaves a note hanging or changes a replay. The code is as it was, so the two above still stand.
+
+### Bugs
+
+**1. A pipe into a loop stops taking turns once an earlier job has exited, and its reader can go
+unheard.** Save this as loop.sh, and run `bash loop.sh & treeplay play $! take.jsonl`:
+
+    sleep 1 &
+    perl -e '$|=1; select $x,$x,$x,1.8; for (1..5) { print "x\n"; sleep 4 }' |
+      while read l; do sleep 2; done
+
+- Right: `perl` (voice 3) and the loop (voice 4) play alternate bars, as they do without the first
+  line. One pipe joins them throughout, and README.md says that they "take a bar each in turn".
+- Seen: `perl` played in all eleven bars. In three runs of four, the loop played no note in 22 s, and
+  nor did its five `sleep`s. In the fourth, the loop played just the first note of each later bar.
+- It needs no careful timing. With `sleep 0.5 & vmstat -n 1 20 | while read l; do sleep 0.5; done`,
+  `vmstat` had a note in every bar. Without the first `sleep`, it kept to its own.
+
+**2. Readings that take under a beat can silence an idle pipeline.** Play a shell that runs
+`cat | grep x`, with no input yet, beside five processes with 16,000 open files each. At the default
+tempo, that gave a reading at every fourth step: 0, 4, 8 and so on.
+
+- Right: `cat` and `grep` are heard in their bars, if thinly. README.md says that "readings that take
+  under a beat leave idle voices heard".
+- Seen: in three runs of four, `cat` played one note in 20 s and `grep` none, while voices with no pipe
+  played on. In the fourth, they came in after 10 s, when the readings moved to steps 82, 86, 90.
+
+### For the owner to decide
+
+Each was seen, and may be as intended.
+
+- **An idle answer can be just the same as its call.** In `sed s/a/b/ | sed s/c/d/`, each voice plays
+  pitch 60 twice in its bar, at the same steps and velocity. In made-up recordings, 9 of 400 pairs of
+  common names matched, such as `sort | less`. A child can match its parent too: while
+  `x=$(sha256sum)` waits for input, the shell plays 65 twice and the child 77, and only memory makes
+  that octave. Is rule 6 about the whole phrase, or about what's heard of it?
+- **treeplay can be its own shell, and then plays until it's signaled.** In
+  `bash -c 'sleep 1 & sleep 0.1; treeplay play $$ take.jsonl'`, bash execs its last command. Voice 1
+  is then `treeplay`, though NOTES.md says that it leaves itself out. Should it refuse its own pid?
+
+### What else was tried, and found right
+
+- A 20-minute take at tempo 299. It didn't drift, its memory, threads and open files stayed level, and
+  its 24,322 lines matched the replay.
+- An interactive bash: Ctrl-Z, `bg` and `fg` of a pipeline, process substitution, a coprocess, a
+  pipeline of ten in eight voices, and one whose first program exits. Each matched its replay.
+- A full core at tempos 60, 250 and 300, loops of commands that take 20 to 400 ms, 100,000 inotify
+  watches, and live names with parentheses, newlines, escapes or bad UTF-8.
+- Starting with one core, few descriptors, a small stack, no environment or every signal blocked.
+- A recording that's renamed during `play`, or followed by `tail -f` into a replay. If it's removed
+  or replaced, `play` plays on, and then says so and exits with 1.
+- Paths such as `-`, `new/` and `link/../x`, or not in UTF-8. Lines of NULs, deep JSON and huge
+  numbers. A nonblocking output, and signals during `--fast` or while a replay's input is stalled.
+
+Not tried: a real synthesizer, a stalled disk, a power cut, or another user's processes.
