@@ -120,9 +120,9 @@ prints each message as a line, after its milliseconds:
     500 80 48 40
 
 A recording is a line of JSON for the settings, and one for each reading. It grows by about 4.5 MB
-an hour for each process, at the default tempo. New recordings are version 3, and earlier ones replay
-as they were performed. Change an old one's first line to `"version":3` to hear it by today's rules,
-though it has no record of its brief commands' time.
+an hour for each process, at the default tempo. New recordings are version 4, and earlier ones replay
+as they were performed. Change an old one's first line to `"version":4` to hear it by today's rules,
+though versions 1 and 2 have no record of their brief commands' time.
 
 ## Limits
 

@@ -82,7 +82,7 @@ test "a signal ends the notes of a replay" with scenarios {
 }
 
 fn take_of(version: Int, readings: [Reading], settings: Settings = c_major) -> Text {
-  header = encode_settings(settings).replace(`"version":3`, "\"version\":{version}")
+  header = encode_settings(settings).replace(`"version":4`, "\"version\":{version}")
   "{header}\n" + readings.map(each => "{encode_reading(each)}\n").join("")
 }
 
@@ -767,7 +767,7 @@ test "whenever Ctrl-Z comes, a replay ends its notes early, and changes no other
   with_tool(() => {
     write_file(
       "take",
-      quick_take([0, 1, 2, 8, 9, 30]).replace(`"version":3`, "\"version\":{version}"),
+      quick_take([0, 1, 2, 8, 9, 30]).replace(`"version":4`, "\"version\":{version}"),
     )
     var expected = run_command("replay take --fast").stdout.lines().map(line => copy line)
     var listener = start_listening("replay take")
@@ -1331,7 +1331,7 @@ test "an export that's refused writes nothing" with scenarios {
   far_apart = take_of(each(1, 3), [reading(0, []), reading(12_000_000, [])])
   (recorded, command, exit_code, words) = each(
     ("", "take out", 1, "line 1"),
-    (take_of(4, []), "take out", 1, "line 1"),
+    (take_of(5, []), "take out", 1, "line 1"),
     ("", "missing out", 1, "no such file"),
     (short_take(), "take missing/out", 1, "no such file"),
     (far_apart, "take out", 1, "268,435,455"),

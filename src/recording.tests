@@ -14,9 +14,9 @@ test "a reading that isn't a tree is refused" {
 
 test "settings out of range, and other versions, are refused" {
   line = encode_settings(c_major)
-  expect line == `{"version":3,"settings":{"tempo":120,"key":"c","scale":"major","voices":4}}`
+  expect line == `{"version":4,"settings":{"tempo":120,"key":"c","scale":"major","voices":4}}`
   expect decode_header(line.replace("120", "0")) fails json.Error { .. }
-  for other in [0, 4] {
-    expect decode_header(line.replace(":3,", ":{other},")) fails json.Error { .. }
+  for other in [0, 5] {
+    expect decode_header(line.replace(":4,", ":{other},")) fails json.Error { .. }
   }
 }

@@ -1,7 +1,7 @@
 // A recording has to keep the score that was performed. So a change to how readings sound needs a
 // new version, and a recording is always played by the rules of the version that made it.
 
-pub const latest = 3
+pub const latest = 4
 pub type Version = Int where 1 <= it <= latest, "isn't one that this program can play"
 
 // In version 1, a note rang on through skipped steps, however many there were.
