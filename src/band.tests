@@ -193,6 +193,41 @@ test "in any family, only processes that are running sound, each in one voice" (
   }
 }
 
+// Each of the `others` is there if it has pipes, one to read and one to write.
+data Bustle { skipped: Few, follows_pause: Bool, others: [(Few, Few)?; 5] }
+
+test "two voices that take turns sound the same, whoever else comes or goes" (
+  earlier_jobs: Few,
+  moments: [Bustle; 16],
+) {
+  settings = Settings { ..c_major, voices: 8 }
+  pair = [Process { ..writer(), writes: [0] }, Process { ..reader(), reads: [0] }]
+  jobs = List.filled_by(earlier_jobs, job => process(20 + job, "sleep"))
+  var crowded = Band.new(settings), alone = Band.new(settings)
+  _ = crowded.play(reading(0, jobs + pair))
+  _ = alone.play(reading(0, jobs + pair))
+  for moment in moments {
+    var descendants = copy pair[..]
+    for at, other in moment.others {
+      (input, output) = other else continue
+      descendants.push(Process { ..process(10 + at, "tee"), reads: [input], writes: [output] })
+    }
+
+    if moment.follows_pause {
+      _ = crowded.pause(crowded.next_step)
+      _ = alone.pause(alone.next_step)
+    }
+
+    step = alone.next_step + moment.skipped
+    heard = crowded.play(reading(step, descendants))
+    expected = alone.play(reading(step, pair))
+    for voice in [earlier_jobs + 1, earlier_jobs + 2] {
+      expect heard.filter(each => each.voice == voice)
+        == expected.filter(each => each.voice == voice)
+    }
+  }
+}
+
 // If this fails, recordings that people have kept would sound different. See `versions.Version`.
 test "a family sounds the same in every release" {
   events = perform(c_major, step => [
