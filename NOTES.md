@@ -26,9 +26,12 @@
 11. No message has a pitch outside the range.
 12. A note only ever moves by whole octaves, and only if it was outside the range. So without
     `--range`, none moves.
+13. Two voices that take turns keep their bars while they stay joined, whoever else comes or goes.
+    Rule 5 comes first for a recording from before version 4.
 
 ## Other rules
-- An old recording keeps its faults. In versions 1 and 2, a process's load leaves out the children
+- An old recording keeps its faults. In versions 1 to 3, every pipeline starts afresh at each reading.
+  In versions 1 and 2, a process's load leaves out the children
   that it waited for, and a child keeps its phrase when its parent changes. In version 1, a note also
   rings through skipped steps, and two siblings with one name can share a phrase.
 - A voice plays one note at a time. A note rings until that voice's next, for a beat at most, even
@@ -55,8 +58,16 @@
 - A socket or a named pipe doesn't join processes. Nor does a pipe to a process outside the family,
   or to one whose descriptors we aren't allowed to see.
 - A process that holds both ends of a pipe isn't joined by that pipe.
-- A voice that's joined to several answers just one of them. In a ring of an odd number of voices,
-  two neighbors have to share their bars.
+- Two voices that were joined and had opposite bars at the last reading keep those bars, if they're
+  still joined and the same processes lead them. That holds across skipped steps and Ctrl-Z. Each
+  answers just one of the voices that it's kept with: the one it last answered if possible, and else
+  the lowest-numbered.
+- Any other joined voice answers its lowest-numbered neighbor that has bars, and takes the opposite
+  ones. Bars spread a pair at a time, lowest first by the pair's higher voice and then its lower, so
+  that neighbor may be a newcomer too. A pipeline in which nobody keeps bars starts afresh from its
+  first pair, whose lower voice takes the even bars, counting from 0.
+- Two neighbors may share their bars: in a ring of an odd number of voices, or when a new pipe or
+  voice comes between voices that keep theirs.
 - treeplay leaves itself out of the family.
 - After a fatal signal, treeplay ends by that signal, or by the first of several. If SIGINT, SIGQUIT,
   SIGHUP, SIGTERM or SIGXCPU was ignored when it started, as under `nohup`, that stays ignored.

@@ -97,7 +97,7 @@ before, so what you do is heard within two steps.
 | use the processor | more of the phrase, from 3 notes a bar when idle to 16 at a full core, and louder |
 | run brief commands in a loop | their processor use, in the voice of the process that waits for them |
 | use memory | the phrase drop an octave at each of 2 MiB, 16 MiB, 128 MiB and 1 GiB |
-| join programs with a pipe | them take a bar each in turn. Each opens with the last half of its partner's phrase, and closes with its own |
+| join programs with a pipe | them take a bar each in turn, and keep those bars while they stay joined. Each opens with the last half of its partner's phrase, and closes with its own |
 | stop or end a program | its note end at the next reading |
 | run out of voices | the nearest sounding ancestor take on the newcomer's load, memory and pipes, and get louder |
 
@@ -199,6 +199,10 @@ These are proved of single parts of the program. How the parts are put together 
   that a process keeps its voice, or which one gets a free voice (see REVIEWS.md).
 - A voice takes its load and pipes from the same processes as its memory. How those become density,
   loudness and answers is only tested.
+- Two voices that are joined and have opposite bars are given the same bars at the next reading, if
+  they're still joined and the same processes lead them. That leaves out versions 1 to 3. A voice is
+  only given a partner that's joined to it and has the other bars. It's only tested that joined voices
+  get bars at all, which partner each answers, and that their notes keep to those bars.
 - At every reading, a child's phrase is the one that its parent has then, with exactly three of the
   sixteen notes moved, by one or two notes of the scale. It stays the same as long as the child's
   name, its parent and that parent's phrase do. In versions 1 and 2, a child varies its parent's

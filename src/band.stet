@@ -1,6 +1,6 @@
 // Turns readings into note events. It uses no clock, file or random numbers from outside, so a
 // performance and its replay get the same events from it.
-import ./duets { Pipes }
+import ./duets { Duets, Pipes }
 import ./family { Family }
 import ./folding { Seated }
 import ./keyboard {
@@ -19,9 +19,10 @@ pub type Band {
   pub readonly version: Version,
   family: Family,
   leaders: List<Identity?>,
+  duets: Duets,
   pub readonly next_step: Step,
 }
-  claim @leaders.size == @keys.settings.voices
+  claim @leaders.size == @keys.settings.voices and @duets.parts.size == @leaders.size
   claim every voice, leader in @leaders {
     if ringing(@keys.score, voice)?.starts is some(note) { leader == note.player }
   }
@@ -39,6 +40,7 @@ pub fn Band.new(settings: Settings, version: Version = versions.latest) -> Band 
     version,
     family: Family.new(version),
     leaders: List<Identity?>.filled(settings.voices, none),
+    duets: Duets.new(settings.voices),
     next_step: 0,
   }
 }
@@ -80,6 +82,17 @@ pub fn Band.play(edit self, reading: Reading) -> List<Event> uses nothing {
     }
   }
 
+  // Two voices that take turns keep their bars while they stay joined and have the same leaders.
+  claim if @version >= 4 {
+    every a in 0..@leaders.size {
+      every b in 0..@leaders.size {
+        if @leaders[a] == (old @leaders)[a] and @leaders[b] == (old @leaders)[b] {
+          @duets.keeps_bars(old @duets, a, b)
+        }
+      }
+    }
+  }
+
   var endings = List<Event>()
   while @needs_rest_before(reading.step) {
     invariant @keys.score == old @keys.score + endings and @keys.settings == old @keys.settings
@@ -98,7 +111,12 @@ pub fn Band.play(edit self, reading: Reading) -> List<Event> uses nothing {
   processes = reading.processes
   @family.update(@keys.settings, reading)
   leaders = seating.choose_leaders(processes, @leaders)
-  cues = cues_at(reading.step, @gather(processes, leaders))
+  ensemble = @gather(processes, leaders)
+  @duets = @duets.next(
+    ensemble.map(voice => voice?.pipes else Pipes {}),
+    is_fresh: ensemble.map(voice => voice?.is_new == true or not versions.keeps_turns(@version)),
+  )
+  cues = cues_at(reading.step, ensemble, @duets)
   @leaders = leaders.map(leader => leader.map(at => processes[at].identity()))
   @next_step = reading.step + 1
   endings + @keys.play(reading.step, cues)
@@ -198,7 +216,8 @@ fn Band.gather(self, processes: Tree, leaders: [Size?]) -> List<Voice?> {
   ensemble
 }
 
-fn cues_at(step: Step, ensemble: [Voice?]) -> List<Cue> {
+fn cues_at(step: Step, ensemble: [Voice?], turns: Duets) -> List<Cue> {
+  require turns.parts.size == ensemble.size
   claim result.size == ensemble.size
   claim every number, cue in result {
     match cue {
@@ -211,11 +230,10 @@ fn cues_at(step: Step, ensemble: [Voice?]) -> List<Cue> {
   }
 
   (in_bar, is_even_bar) = (step % steps_per_bar, step / steps_per_bar % 2 == 0)
-  parts = duets.cast(ensemble.map(voice => voice?.pipes else Pipes {}))
   var cues = List<Cue>.filled(ensemble.size, :silence)
   for number, seat in ensemble {
     voice = seat else continue
-    match parts[number] {
+    match turns.parts[number] {
       none => cues[number] = voice.solo(in_bar)
       some(part) => if part.has_even_bars == is_even_bar {
         partner = ensemble[part.partner] else panic("a free voice has no pipes")

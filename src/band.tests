@@ -105,6 +105,20 @@ test "a folded process's pipe is answered by its ancestor" {
   expect not notes(events, 0, 2).is_empty() and not notes(events, 1, 3).is_empty()
 }
 
+test "a pipe starts afresh when another process takes over one of its voices" {
+  (started, writer_bar) = each((1, 3), (2, 2))
+  events = perform(c_major, step => {
+    middle = Process { ..writer(), reads: [76] }
+    if step > 0 {
+      return [process(9, "ls"), middle, Process { ..reader(), started }]
+    }
+
+    [Process { ..process(9, "ls"), writes: [76] }, middle, reader()]
+  })
+
+  expect not notes(events, 2, writer_bar).is_empty()
+}
+
 test "a stopped process adds no load, memory or pipes to its ancestor's voice" {
   (voices, parent) = each((3, 0), (3, 1), (4, 1))
   trio = Settings { ..c_major, voices }

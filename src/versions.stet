@@ -15,3 +15,6 @@ pub fn follows_parents(version: Version) -> Bool { version >= 3 }
 
 // Until version 3, nothing was heard of the time that a child used outside its readings.
 pub fn hears_waited_time(version: Version) -> Bool { version >= 3 }
+
+// Until version 4, bars were dealt afresh at each reading, so a newcomer could swap a pipeline's.
+pub fn keeps_turns(version: Version) -> Bool { version >= 4 }
