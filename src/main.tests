@@ -409,6 +409,54 @@ test "a new pipe between two voices that keep the same bars leaves them sharing 
   )
 }
 
+// Two cousins wait for the voice of `sleep`. The younger has the lower pid and the earlier parent.
+fn waiting_cousins() -> List<Reading> {
+  every_eighth_note(8, step => {
+    var processes: List<Process> = [process(10, "sh")]
+    for pid in [11, 12] {
+      processes.push(Process { ..process(pid, "bash"), started: 2 })
+    }
+
+    if step < 6 {
+      processes.push(Process { ..process(13, "sleep"), started: 2 })
+    }
+
+    if step >= 4 {
+      processes.push(Process { ..process(15, "young", parent: 1), started: 45 })
+    }
+
+    if step >= 2 {
+      processes.push(Process { ..process(900, "old", parent: 2), started: 20 })
+    }
+
+    processes
+  })
+}
+
+test "a free voice goes to the older cousin" with scenarios {
+  expect_score(4, waiting_cousins(), """
+    0 on 1 72 68 10 sh, 0 on 2 81 68 11 bash, 0 on 3 81 68 12 bash, 0 on 4 77 68 13 sleep
+    250 off 4 77, 250 on 4 79 56 13 sleep, 500 off 1 72, 500 off 2 81, 500 off 3 81
+    500 on 2 76 71 11 bash, 500 on 3 72 71 12 bash, 750 off 4 79, 750 on 1 79 56 10 sh
+    750 on 4 72 56 900 old, 1000 off 2 76, 1000 off 3 72, 1000 on 2 76 71 11 bash
+    1000 on 3 72 68 12 bash, 1250 off 1 79, 1250 off 4 72, 1250 on 4 72 56 900 old, 1500 off 2 76
+    1500 off 3 72, 1500 on 1 76 68 10 sh, 1750 off 4 72, 1750 on 2 79 59 11 bash
+    1750 on 3 79 56 12 bash, 1875 off 1 76, 1875 off 2 79, 1875 off 3 79
+    """)
+}
+
+test "in a recording of version 3, it goes to the younger as was performed" with scenarios {
+  expect_score(3, waiting_cousins(), """
+    0 on 1 72 68 10 sh, 0 on 2 81 68 11 bash, 0 on 3 81 68 12 bash, 0 on 4 77 68 13 sleep
+    250 off 4 77, 250 on 4 79 56 13 sleep, 500 off 1 72, 500 off 2 81, 500 off 3 81
+    500 on 2 76 71 11 bash, 500 on 3 72 71 12 bash, 750 off 4 79, 750 on 1 79 56 10 sh
+    750 on 4 79 56 15 young, 1000 off 2 76, 1000 off 3 72, 1000 off 4 79, 1000 on 2 76 68 11 bash
+    1000 on 3 72 71 12 bash, 1000 on 4 76 68 15 young, 1250 off 1 79, 1500 off 2 76, 1500 off 3 72
+    1500 off 4 76, 1500 on 1 76 68 10 sh, 1500 on 4 76 68 15 young, 1750 on 2 79 56 11 bash
+    1750 on 3 79 59 12 bash, 1875 off 1 76, 1875 off 2 79, 1875 off 3 79, 1875 off 4 76
+    """)
+}
+
 test "a recording of an unknown version isn't played" with scenarios {
   with_tool(() => {
     write_file("take", take_of(99, [reading(0, [process(11, "sleep")])]))
