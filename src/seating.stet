@@ -10,6 +10,48 @@ pub spec fn is_one_voice_each(leaders: [Size?]) -> Bool {
   }
 }
 
+spec fn generation(processes: Tree, at: Int) -> Int {
+  decreases at
+  claim 0 <= result <= max(at, 0)
+
+  if at <= 0 or at >= processes.size { 0 } else { generation(processes, processes[at].parent) + 1 }
+}
+
+// Whether `a` has a better right to a free voice than `b`.
+spec fn outranks(processes: Tree, a: Size, b: Size) -> Bool {
+  if max(a, b) >= processes.size { return false }
+  (depth_a, depth_b) = (generation(processes, a), generation(processes, b))
+  if depth_a != depth_b { return depth_a < depth_b }
+  (start_a, start_b) = (processes[a].started, processes[b].started)
+  if start_a != start_b { start_a < start_b } else { a < b }
+}
+
+// Whether the process at `at` has kept a voice, or been given one below `voice`.
+spec fn is_seated_before(
+  processes: Tree,
+  earlier: [Identity?],
+  leaders: [Size?],
+  at: Size,
+  voice: Int,
+) -> Bool {
+  at < processes.size and any other in 0..min(leaders.size, earlier.size) {
+    leaders[other] == at and (other < voice or earlier[other] == processes[at].identity())
+  }
+}
+
+// Whether each voice that has changed hands went to the first in rank of those who were waiting.
+spec fn is_fair(processes: Tree, earlier: [Identity?], leaders: [Size?]) -> Bool {
+  every voice, leader in leaders {
+    if leader is some(chosen) and not is_seated_before(processes, earlier, leaders, chosen, voice) {
+      every at, process in processes {
+        if outranks(processes, at, chosen) and not process.is_stopped {
+          is_seated_before(processes, earlier, leaders, at, voice)
+        }
+      }
+    }
+  }
+}
+
 // Returns the leader of each voice, given who led it before. The shell always leads the first. A
 // process keeps its voice until it stops or exits, and a free voice goes to the first one in the
 // reading that has none.
@@ -23,6 +65,7 @@ pub fn choose_leaders(processes: Tree, earlier: [Identity?]) -> List<Size?> {
   }
 
   claim is_one_voice_each(result)
+  claim is_fair(processes, earlier, result)
 
   // Nobody is folded while there's a voice to spare.
   claim if result.has(none) {
