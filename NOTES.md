@@ -30,17 +30,18 @@
     Rule 5 comes first for a recording from before version 4.
 
 ## Other rules
-- An old recording keeps its faults. In versions 1 to 3, every pipeline starts afresh at each reading.
-  In versions 1 and 2, a process's load leaves out the children
-  that it waited for, and a child keeps its phrase when its parent changes. In version 1, a note also
-  rings through skipped steps, and two siblings with one name can share a phrase.
+- An old recording keeps its faults. In versions 1 to 3, every pipeline starts afresh at each
+  reading, and a free voice goes to the first in the reading. In versions 1 and 2, a process's load
+  leaves out the children that it waited for, and a child keeps its phrase when its parent changes.
+  In version 1, a note also rings through skipped steps, and two siblings with one name can share a
+  phrase.
 - A voice plays one note at a time. A note rings until that voice's next, for a beat at most, even
   if steps are skipped. The exception is a recording of version 1, as above. Live, an ending at a
   skipped step has its own time in the score, but is printed with the next step that's played.
 - A process that takes a voice sounds at once, unless it's waiting for its turn on a pipe. One that
   starts and exits between two readings isn't heard.
-- A process keeps its voice until it stops or exits. A free voice goes to the folded process that's
-  fewest generations from the shell, and among those to the oldest.
+- A process keeps its voice until it stops or exits. The lowest free voice goes to the process that's
+  fewest generations from the shell, then the one that started first, then the first in the reading.
 - The shell plays, even while it's stopped. But no stopped process's load, memory or pipes count
   toward any voice, not even the shell's own. A zombie counts as gone, but a process that has
   outlived its main thread plays like any other.

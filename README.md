@@ -195,8 +195,9 @@ times and bytes are only tested.
 
 These are proved of single parts of the program. How the parts are put together is only tested.
 
-- No process has two voices, and no running process is folded while a voice is free. It isn't proved
-  that a process keeps its voice, or which one gets a free voice (see REVIEWS.md).
+- No process has two voices, and no running process is folded while a voice is free. From version 4,
+  the lowest free voice goes to the process that's fewest generations from the shell, then the one
+  that started first, then the first in the reading. That a process keeps its voice is only tested.
 - A voice takes its load and pipes from the same processes as its memory. How those become density,
   loudness and answers is only tested.
 - Two voices that are joined and have opposite bars are given the same bars at the next reading, if

@@ -71,7 +71,7 @@ pub fn Band.play(edit self, reading: Reading) -> List<Event> uses nothing {
   }
 
   // A note is in its leader's name, and in the register for all that's heard through that leader.
-  spec seats = seating.choose_leaders(reading.processes, old @leaders)
+  spec seats = seating.choose_leaders(reading.processes, old @leaders, old @version)
   claim every event in result {
     if event.starts is some(note) {
       event.pitch == @keys.settings.pitch(note.octave, note.degree)
@@ -110,7 +110,7 @@ pub fn Band.play(edit self, reading: Reading) -> List<Event> uses nothing {
 
   processes = reading.processes
   @family.update(@keys.settings, reading)
-  leaders = seating.choose_leaders(processes, @leaders)
+  leaders = seating.choose_leaders(processes, @leaders, @version)
   ensemble = @gather(processes, leaders)
   @duets = @duets.next(
     ensemble.map(voice => voice?.pipes else Pipes {}),

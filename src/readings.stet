@@ -21,7 +21,8 @@ pub data Process {
 
 pub fn Process.identity(self) -> Identity { Identity { pid: @pid, started: @started } }
 
-// The shell comes first, then its children from the oldest, then theirs, and so on.
+// The shell comes first, then its children from the oldest, then theirs, and so on. So cousins are
+// in their parents' order, whatever their own ages.
 pub type Tree = List<Process>
   where it.size > 0 and every at in 1..it.size { it[at].parent < at },
     "must have the shell first, and each parent before its children"

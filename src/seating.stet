@@ -3,6 +3,7 @@
 //
 // Processes are named by their positions in the reading.
 import ./readings { Identity, Tree }
+import ./versions { Version }
 
 pub spec fn is_one_voice_each(leaders: [Size?]) -> Bool {
   every a in 0..leaders.size {
@@ -26,36 +27,34 @@ spec fn outranks(processes: Tree, a: Size, b: Size) -> Bool {
   if start_a != start_b { start_a < start_b } else { a < b }
 }
 
-// Whether the process at `at` has kept a voice, or been given one below `voice`.
-spec fn is_seated_before(
-  processes: Tree,
-  earlier: [Identity?],
-  leaders: [Size?],
-  at: Size,
-  voice: Int,
-) -> Bool {
-  at < processes.size and any other in 0..min(leaders.size, earlier.size) {
-    leaders[other] == at and (other < voice or earlier[other] == processes[at].identity())
-  }
+// Whether a voice other than the shell's has just been given to a process.
+spec fn is_given(processes: Tree, earlier: [Identity?], leaders: [Size?], voice: Int) -> Bool {
+  0 < voice < min(leaders.size, earlier.size)
+    and leaders[voice] is some(at)
+    and at < processes.size
+    and earlier[voice] != processes[at].identity()
 }
 
-// Whether each voice that has changed hands went to the first in rank of those who were waiting.
+// Whether the lowest free voices were given out, in order of rank, with nobody passed over.
 spec fn is_fair(processes: Tree, earlier: [Identity?], leaders: [Size?]) -> Bool {
   every voice, leader in leaders {
-    if leader is some(chosen) and not is_seated_before(processes, earlier, leaders, chosen, voice) {
-      every at, process in processes {
-        if outranks(processes, at, chosen) and not process.is_stopped {
-          is_seated_before(processes, earlier, leaders, at, voice)
+    if leader is some(chosen) and is_given(processes, earlier, leaders, voice) {
+      (every at, process in processes {
+        if outranks(processes, at, chosen) { process.is_stopped or leaders.has(at) }
+      })
+        and every lower in 0..voice {
+          leaders[lower] is some(ahead)
+            and not (is_given(processes, earlier, leaders, lower)
+              and outranks(processes, chosen, ahead))
         }
-      }
     }
   }
 }
 
 // Returns the leader of each voice, given who led it before. The shell always leads the first. A
-// process keeps its voice until it stops or exits, and a free voice goes to the first one in the
-// reading that has none.
-pub fn choose_leaders(processes: Tree, earlier: [Identity?]) -> List<Size?> {
+// process keeps its voice until it stops or exits, and the lowest free voice goes to the next in
+// line.
+pub fn choose_leaders(processes: Tree, earlier: [Identity?], version: Version) -> List<Size?> {
   require earlier.size > 0
   claim result.size == earlier.size and result[0] == 0
   claim every leader in result {
@@ -65,7 +64,7 @@ pub fn choose_leaders(processes: Tree, earlier: [Identity?]) -> List<Size?> {
   }
 
   claim is_one_voice_each(result)
-  claim is_fair(processes, earlier, result)
+  claim version < 4 or is_fair(processes, earlier, result)
 
   // Nobody is folded while there's a voice to spare.
   claim if result.has(none) {
@@ -75,18 +74,67 @@ pub fn choose_leaders(processes: Tree, earlier: [Identity?]) -> List<Size?> {
   var leaders = List<Size?>.filled(earlier.size, none)
   leaders[0] = 0
   for voice in 1..earlier.size {
+    invariant every seat in 0..leaders.size { not is_given(processes, earlier, leaders, seat) }
+
     identity = earlier[voice] else continue
     at = processes.find_where(process => process.identity() == identity) else continue
     if not processes[at].is_stopped and not leaders.has(at) { leaders[voice] = at }
   }
 
-  for at, process in processes {
-    if process.is_stopped or leaders.has(at) { continue }
-    free = leaders.find(none) else break
-    leaders[free] = at
+  for voice in 1..earlier.size {
+    invariant every seat in 0..voice { leaders[seat] is not none }
+    invariant version < 4 or is_fair(processes, earlier, leaders)
+
+    if leaders[voice] is not none { continue }
+    next = next_in_line(processes, leaders, version) else break
+    leaders[voice] = next
   }
 
   leaders
+}
+
+// Of the running processes that have no voice, returns the one that's fewest generations from the
+// shell, then the one that started first, then the first in the reading.
+fn next_in_line(processes: Tree, leaders: [Size?], version: Version) -> Size? {
+  claim if result is some(at) {
+    at < processes.size and not (processes[at].is_stopped or leaders.has(at))
+  }
+
+  claim every at, process in processes {
+    process.is_stopped
+      or leaders.has(at)
+      or (result is some(next) and (version < 4 or not outranks(processes, at, next)))
+  }
+
+  depths = generations(processes)
+  var best: Size? = none
+  for at, process in processes {
+    invariant every seen in 0..at {
+      processes[seen].is_stopped
+        or leaders.has(seen)
+        or (best is some(next) and next < at and not outranks(processes, seen, next))
+    }
+
+    if process.is_stopped or leaders.has(at) { continue }
+    if not versions.seats_by_rank(version) { return at }
+    if best is some(other)
+        and (depths[other], processes[other].started) <= (depths[at], process.started) {
+      continue
+    }
+
+    best = at
+  }
+
+  best
+}
+
+fn generations(processes: Tree) -> List<Size> {
+  claim result.size == processes.size
+  claim every at, depth in result { depth == generation(processes, at) }
+
+  var depths = List<Size>.filled(processes.size, 0)
+  for at in 1..processes.size { depths[at] = depths[processes[at].parent] + 1 }
+  depths
 }
 
 // The process itself if it leads a voice, and otherwise its nearest ancestor that does.

@@ -18,3 +18,6 @@ pub fn hears_waited_time(version: Version) -> Bool { version >= 3 }
 
 // Until version 4, bars were dealt afresh at each reading, so a newcomer could swap a pipeline's.
 pub fn keeps_turns(version: Version) -> Bool { version >= 4 }
+
+// Until version 4, a free voice went to the first in the reading, which may be a younger cousin.
+pub fn seats_by_rank(version: Version) -> Bool { version >= 4 }
