@@ -13,6 +13,7 @@ DIGESTS = {
     1: "1436952a8d08f58277c435e17ff6225352f2307af48a6d57d5fbf0da190cafad",
     2: "2a47caf9ef377e86592eca8f3d0b04691a9b76b5c4844771380e4ca48b473eb8",
     3: "935c9a657b3a0c30430ce8b7abc18c0760eec0e8d06d9848650c4d9e0b488b3b",
+    4: "a9737510278406e744c4e9685995db6deb7856e97d74516b35b67efb80d3647f",
 }
 SCALES = ["minor_pentatonic", "major_pentatonic", "major", "minor", "dorian", "blues", "whole_tone"]
 KEYS = ["c", "c_sharp", "e_flat", "f", "g", "a_flat", "b"]
