@@ -28,6 +28,7 @@
     `--range`, none moves.
 13. Two voices that take turns keep their bars while they stay joined, whoever else comes or goes.
     Rule 5 comes first for a recording from before version 4.
+14. Ctrl-Z never stops treeplay where it wouldn't stop an ordinary program.
 
 ## Other rules
 - An old recording keeps its faults. In versions 1 to 3, every pipeline starts afresh at each
@@ -74,6 +75,8 @@
   SIGHUP, SIGTERM or SIGXCPU was ignored when it started, as under `nohup`, that stays ignored.
 - Ctrl-Z (SIGTSTP) ends every note on a step, within two steps, and then treeplay stops. That holds
   while the disk or /proc is stalled too. Once continued, it goes on, on the beat.
+- Whether Ctrl-Z may stop treeplay is decided each time, and again after the endings. If its shell
+  exits between the two, the notes end but it plays on.
 - In `play`, those endings show the step after the last reading, and its recording replays them. A
   reading that the disk was holding up is dropped.
 - A `replay` that's itself suspended ends its notes early, showing that step's time, and doesn't end

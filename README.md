@@ -21,7 +21,8 @@ printed in time.
 
 Ctrl-Z ends the notes of a performance or a timed replay, and then suspends it. After `fg` it goes
 on, on the beat. For that, treeplay may send signals. The only one that it sends is SIGSTOP, to
-itself.
+itself. Where Linux wouldn't stop `sleep`, since there's no shell to type `fg` in, treeplay plays
+straight through Ctrl-Z. That's so when it's a terminal's own command, as under `ssh -t`.
 
 | Option of `play` | Values | Default |
 |-|-|-|
@@ -142,7 +143,11 @@ though versions 1 and 2 have no record of their brief commands' time.
 - SIGSTOP can't be caught, and nor can SIGTTIN or SIGTTOU here, so after those the notes ring until
   treeplay is continued. A step that it was in the middle of printing comes out then, even off the
   beat.
-- A SIGCONT that comes in the instant before treeplay stops itself is missed, so it needs another.
+- A SIGCONT that comes in the instant before treeplay stops itself is missed, so it needs another. It
+  also stops if its shell exits in that instant.
+- treeplay only stops at Ctrl-Z if /proc shows the shell that could continue it. So it plays on if that
+  shell is outside its PID namespace, or is hidden from it. If the shell isn't its ancestor, finding
+  it among thousands of processes can take more than two steps.
 - A terminal sends Ctrl-Z to the whole pipeline, so a synthesizer that's in it only reads the endings
   if it keeps running. If its pipe is full, treeplay doesn't stop until they've been printed.
 - Notes also ring while the disk or /proc is stalled, but Ctrl-Z or a fatal signal still ends them.
@@ -231,6 +236,7 @@ Everything else is only tested:
 | That each process plays the notes described above, twins differ and pipes answer | src/*.tests |
 | That processor time is heard once, by its process or by the one that waited for it | src/procfs.tests against a model, src/ledger.tests and src/main.tests |
 | That Ctrl-Z stops it within two steps, even in a stall, and changes only endings | src/main.tests, and test/live.py with real signals |
+| That Ctrl-Z stops it just where it stops `sleep` | test/job_control.py against Linux itself, src/job_control.tests and src/main.tests |
 | That samples go on without a thread | src/procfs.tests |
 | Reading /proc | src/procfs.tests, and test/live.py with real processes |
 | That every event is printed, in the right form | src/main.tests and test/live.py |

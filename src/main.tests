@@ -10,10 +10,17 @@ import unix { SignalKind }
 import ./midi_model { as_hex, expect_every_key_released, read_export }
 import ./readings { Process, Reading, ReadingStep }
 import ./recording { encode_reading, encode_settings }
-import ./samples { c_major, process, reading, stat, with_times }
+import ./samples { c_major, process, reading, stat, status, with_times }
 import ./versions { Version }
 
-fn with_tool(scene: fn()) { scenarios.run(main, autostart: false, scene) }
+// Unless a scene says otherwise, the tool is a job of an interactive shell.
+fn with_tool(scene: fn()) {
+  scenarios.run(main, autostart: false, () => {
+    write_file("/proc/50/status", status(parent: 1, group: 50, session: 50))
+    write_file("/proc/self/status", status(parent: 50, group: 60, session: 50))
+    scene()
+  })
+}
 
 // A shell plays for a bar, and has a child from the third step to the fourth.
 fn short_take(child_name: Str = "ls") -> Text {
@@ -1036,6 +1043,62 @@ test "a reading that the disk held up through Ctrl-Z isn't played late, even aft
   })
 }
 
+fn orphan_the_tool() {
+  write_file("/proc/self/status", status(parent: 1, group: 60, session: 50))
+}
+
+test "with no shell to continue it, Ctrl-Z changes no line and delays none" (delay_ms: u8)
+    with scenarios {
+  command = each("play 7000 take --tempo 300", "replay take")
+  with_tool(() => {
+    if command == "replay take" { write_file("take", quick_take([0, 1, 2, 6, 7, 8, 10])) }
+    var listener = start_listening(command)
+    orphan_the_tool()
+    listener.listen_until(delay_ms)
+    listener.player.signal(:tstp)
+    listener.listen_until(520)
+    remove_file("/proc/7000/stat")
+    listener.listen_until(700)
+    expect listener.player.exit_code() == 0 and not listener.player.stderr().contains("plays on")
+    expect read_file("take")?.contains(`"follows_pause":true`) == false
+    listener.expect_late_by_at_most(slack_ms)
+    expect_faithful_replay(listener.player)
+  })
+}
+
+test "a player doesn't stop if its shell exits while the notes are ending" with scenarios {
+  with_tool(() => {
+    player = start_playing()
+    player.signal(:tstp)
+    wait(20ms)
+    orphan_the_tool()
+    wait(1s)
+    player.signal(:int)
+    expect player.wait_for_exit(1s) == 130
+    expect_faithful_replay(player)
+  })
+}
+
+test "a player that can't tell whether it may stop plays on, until Ctrl-C" with scenarios {
+  is_stalled = each(false, true)
+  with_tool(() => {
+    player = start_playing()
+    if is_stalled {
+      set_disk_fault(:stalled("/proc/self"))
+    } else {
+      remove_file("/proc/self/status")
+    }
+
+    player.signal(:tstp)
+    wait(1s)
+    expect player.stdout().contains("\n2000 on 1 ")
+    expect player.stderr().contains("plays on") == not is_stalled
+    player.signal(:int)
+    expect player.wait_for_exit(1s) == 130
+    expect_faithful_replay(player)
+  })
+}
+
 test "a player that's continued before it has stopped doesn't stop" with scenarios {
   with_tool(() => {
     write_file("take", short_take())
@@ -1053,8 +1116,9 @@ test "two Ctrl-Zs stop a performance once, even if its shell has just exited" wi
   with_tool(() => {
     player = start_playing()
     if has_exited {
+      wait(30ms)  // The sample that's under way has to see the shell.
       remove_file("/proc/7000/stat")
-      wait(125ms)
+      wait(each(100ms, 213ms))  // The second is just before the last notes end.
     }
 
     player.signal(:tstp)
@@ -1482,7 +1546,9 @@ fn exported() -> List<u8> { read_file_bytes("out") else panic("nothing was expor
 
 // This would also notice a temporary file.
 fn expect_only_the_take() {
-  main_host().edit_disk(disk => { expect disk.files.keys() == ["take"] })
+  main_host().edit_disk(disk => {
+    expect disk.files.keys() == ["/proc/50/status", "/proc/self/status", "take"]
+  })
 }
 
 test "an export is written once, and never over another file" with scenarios {

@@ -114,7 +114,7 @@ fn read_stat(folder: Path, page_kib: u32) -> Found? {
 }
 
 // Returns none if what's being read has vanished, or belongs to a user who keeps it private.
-fn unless_hidden<T: Owned>(folder: Path, look: fn() -> T fails io.Error) -> T? {
+pub fn unless_hidden<T: Owned>(folder: Path, look: fn() -> T fails io.Error) -> T? {
   look() catch e {
     // Linux fails with ESRCH, which arrives as :other, if the process exits during the read.
     if e.reason is :missing | :denied or (e.reason is :other and not io.exists(folder)) {

@@ -25,3 +25,15 @@ pub fn stat(pid: Int, name: Str, parent: Int, state: Str = "S", started: Int = 1
 pub fn with_times(stat_line: Str, own: Int, waited: Int) -> Text {
   stat_line.replace(" 3 2 70 80 ", " {own - own / 3} {own / 3} {waited - waited / 3} {waited / 3} ")
 }
+
+// The lines of /proc/PID/status that matter to job control.
+pub fn status(
+  parent: Int,
+  group: Int,
+  session: Int,
+  state: Str = "S (sleeping)",
+  threads: Int = 1,
+) -> Text {
+  "Name:\tsh\nState:\t{state}\nPPid:\t{parent}\n"
+    + "NSpgid:\t{group}\t0\nNSsid:\t{session}\t0\nThreads:\t{threads}\n"
+}

@@ -3,10 +3,12 @@ import io
 import sockets { SignalQueue }
 import tasks
 import unix { ProcessControl }
+import ./job_control
 import ./keyboard { Keyboard, after_hearing }
 import ./procfs
 
-type Phase = running | asked | silent | stopped
+// A program that's been `signaled` is only `asked` to end its notes if it may stop.
+type Phase = running | signaled | asked | silent | stopped
 type Job { phase: Phase = :running }
 
 fn Job.is_in(self, phase: Phase) -> Bool { @phase == phase }
@@ -23,7 +25,7 @@ pub fn deferring<E>(work: fn() fails E) {
   if pid == 1 or procfs.is_ignoring(:tstp) { return work() }
 
   sockets.receive_signals([:tstp, :cont], queue => tasks.cancel_when(work, () => {
-    _ = tasks.all(() => listen(queue, forever), () => stop_when_silent(queue, pid))
+    _ = tasks.all(() => listen(queue, forever), () => answer_ctrl_z(queue, pid))
     enter(:running)  // A fatal signal may have canceled those before they read its SIGCONT.
   }))
 }
@@ -35,15 +37,26 @@ fn enter(phase: Phase) {
 
 fn listen(queue: SignalQueue, wait: Duration) {
   while queue.next(wait) is some(signal) {
-    if signal is :cont { enter(:running) } else if not ThisJob.is_in(:silent) { enter(:asked) }
+    if signal is :cont {
+      enter(:running)
+    } else if ThisJob.is_in(:running) or ThisJob.is_in(:stopped) {
+      enter(:signaled)
+    }
   }
 }
 
-fn stop_when_silent(queue: SignalQueue, pid: Int) {
+fn answer_ctrl_z(queue: SignalQueue, pid: Int) {
   require pid > 1
 
-  while changed.wait_until(() => ThisJob.is_in(:silent)) {
+  while changed.wait_until(() => ThisJob.is_in(:signaled) or ThisJob.is_in(:silent)) {
+    // This is asked both before and after the endings, since the shell may exit during them.
+    if not job_control.may_stop() {
+      enter(:running)
+      continue
+    }
+
     listen(queue, 0s)  // A SIGCONT that came while the endings were printed would be lost.
+    if ThisJob.is_in(:signaled) { enter(:asked) }
     if not ThisJob.is_in(:silent) { continue }
     enter(:stopped)
     if ProcessControl.signal(pid, :stop) is :failed(_) {
@@ -62,10 +75,12 @@ pub fn is_asked_within(time: Duration) -> Bool { changed.wait_until(time, is_ask
 pub fn stop_if_asked(keys: Keyboard) {
   proved require every voice: Int { after_hearing(keys.score, voice) == :silent }
 
+  // Otherwise a Ctrl-Z just before the last notes end would be lost.
+  _ = changed.wait_until(() => not ThisJob.is_in(:signaled))
   if not is_asked() { return }
   enter(:silent)
   _ = tasks.uncanceled(
     forever,
-    () => changed.wait_until(() => ThisJob.is_in(:running) or ThisJob.is_in(:asked)),
+    () => changed.wait_until(() => not (ThisJob.is_in(:silent) or ThisJob.is_in(:stopped))),
   )
 }
