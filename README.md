@@ -130,6 +130,9 @@ though versions 1 and 2 have no record of their brief commands' time.
 - If a reading isn't ready for its step, the music skips to the next eighth note, so the beat never
   slips. At the default tempo, following 500 processes took a quarter of a core, and with 3,000 every
   other step was skipped. Other processes on the machine cost time too, as do the family's open files.
+- Slow readings thin the music, lengthen live notes and can silence an idle pipeline. With a reading
+  at every fourth step, an idle `cat | grep x` falls silent. Idle voices without pipes are still
+  heard, as long as readings take under a beat.
 - If Linux wakes treeplay late, a step is still played up to half a step late, and else skipped.
 - Some events can't be skipped: endings, and those whose reading was being saved when the disk
   stalled. If they miss their step they're printed at a later one, and still show the time when they
@@ -241,7 +244,7 @@ Everything else is only tested:
 | Reading /proc | src/procfs.tests, and test/live.py with real processes |
 | That every event is printed, in the right form | src/main.tests and test/live.py |
 | When each line is printed, also after a suspension or a stalled disk | src/main.tests, on a simulated clock |
-| That readings that take under a beat leave idle voices heard, and on the beat | src/stage.tests |
+| That readings that take under a beat leave idle voices without pipes heard, and on the beat | src/stage.tests |
 | That the notes end at each signal, even in a stall, and at a full disk or a damaged recording | src/main.tests, and test/live.py for some real signals |
 | That a finished recording survives a power cut | src/main.tests |
 | That a replay matches its performance byte for byte | src/main.tests and test/live.py |

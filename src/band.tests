@@ -99,6 +99,16 @@ test "the ends of a pipe take turns, and each opens with the other's last notes"
   expect notes(events, 0, 2).size == 3 and notes(events, 0, 3).size == 3
 }
 
+// This is one of README.md's limits.
+test "a reading at every fourth step silences an idle pipeline, but not the shell" {
+  pipeline = [Process { ..writer(), name: "cat" }, Process { ..reader(), name: "grep" }]
+  var band = Band.new(c_major), events = List<Event>()
+  for step in 0..64 by 4 { events.append(band.play(reading(step, pipeline))) }
+  for bar in 1..4 {
+    expect [0, 1, 2].map(voice => notes(events, voice, bar).size) == [2, 0, 0]
+  }
+}
+
 test "a folded process's pipe is answered by its ancestor" {
   events = perform(Settings { ..c_major, voices: 2 }, _ => [writer(), reader()])
   expect notes(events, 0, 3).is_empty() and notes(events, 1, 2).is_empty()

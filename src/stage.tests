@@ -4,7 +4,7 @@ import ./samples { c_major, process, reading }
 // How long a sample takes, in tenths of a step. A beat is 40.
 type Tenths = Int where 0 <= it < 40
 
-test "slow samples leave every note on its step, and every idle voice heard in each bar" (
+test "slow samples leave every note on its step, and each idle, unpiped voice heard in each bar" (
   tempo: Tempo,
   name: Text,
   first_sample: u8,
