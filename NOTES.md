@@ -56,7 +56,9 @@
 - A voice's load is averaged over about four readings, and anything above one core counts as one.
 - When a process has waited for a child, whatever of that child's processor time hasn't been heard
   counts as the process's own. That includes what it used before it was first seen. Time that was
-  heard isn't heard again, however long the child was a zombie.
+  heard isn't heard again, however long the child was a zombie, if the one that waits is its nearest
+  ancestor that's left. The readings can't say who waited, so if a subreaper above that ancestor
+  collects it, the time can be heard twice.
 - A socket or a named pipe doesn't join processes. Nor does a pipe to a process outside the family,
   or to one whose descriptors we aren't allowed to see.
 - A process that holds both ends of a pipe isn't joined by that pipe.

@@ -158,7 +158,9 @@ though versions 1 and 2 have no record of their brief commands' time.
   one unplayed reading.
 - The readings don't say who waited for a process that has left the family. treeplay takes it to be
   its nearest ancestor that's left, by that reading or the next. If it wasn't, as with an orphan, that
-  ancestor's brief commands may go unheard for those two readings.
+  ancestor's brief commands may go unheard for those two readings, and time can be heard twice. Say
+  that a busy process exits, its parent exits without waiting, and a subreaper above their living
+  grandparent collects it. The idle subreaper then swells.
 - A child's unheard time all arrives at one reading, where more than a core counts as one.
 - Twins are varied independently, so very rarely two draw the same phrase by chance.
 - An export is built in memory, and then written to a hidden file beside its name. SIGKILL or a power

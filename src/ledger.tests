@@ -59,6 +59,16 @@ test "an adopted child's time is settled with its new parent, alive or as a zomb
   expect ledger.update([shell(910), middle], 3) == [10, 0]
 }
 
+// This is one of README.md's limits.
+test "time is heard again if a subreaper above a living grandparent collects it" {
+  var ledger = Ledger.new()
+  (grandparent, parent, busy) = (child(2, 0), child(3, 0, parent: 1), child(4, 900, parent: 2))
+  _ = ledger.update([shell(0), grandparent, parent, Process { ..busy, cpu_ms: 0 }], 4)
+  expect ledger.update([shell(0), grandparent, parent, busy], 4) == [0, 0, 0, 900]
+  _ = ledger.update([shell(0), grandparent, Process { ..parent, zombies: [busy.identity()] }], 4)
+  expect ledger.update([shell(900), grandparent], 4) == [900, 0]
+}
+
 test "before version 3, only a process's own time is heard" {
   version = each(1, 2)
   var ledger = Ledger.new()
