@@ -1,10 +1,10 @@
 # Notes
 
 ## Open questions about the spec
-- Should a note that `--range` moves keep its own velocity and ending when it lands on a pitch that
-  another voice has on the same channel? The ticket says that a moved note keeps its timing and
-  velocity, but one key can't play two notes without breaking rule 9. So they share it, as any two
-  notes of one pitch do: the louder is heard if they start together, and the later ending counts.
+- May treeplay stop itself by SIGTSTP, in place of SIGSTOP? Rule 14 has a gap: started with SIGTSTP
+  blocked, `sleep` doesn't stop but treeplay does, since Stet's runtime hides the mask that it
+  inherited. SIGTSTP should close that gap, but a shell would report 148 and not 147, and the ticket
+  says that Ctrl-Z is otherwise unchanged. So it's still SIGSTOP.
 
 ## Rules that must always hold
 1. No note is left hanging. Every note that starts also ends, even if its process vanishes or the
@@ -15,7 +15,8 @@
    nearest sounding ancestor.
 5. A replay that's left to run gives exactly the score that we performed, whichever version recorded
    it.
-6. A child's phrase is always recognizably its parent's, and never just the same.
+6. A child's phrase is always recognizably its parent's, and never just the same. That's about the
+   whole phrase: idle twins, or a call and its answer, can sound alike.
 7. No existing file is ever overwritten.
 8. No note is left sounding while Ctrl-Z has treeplay stopped, and no note ends twice.
 9. On each MIDI channel, a pitch's note-ons and note-offs alternate, ending with an off. After each
@@ -72,7 +73,7 @@
   first pair, whose lower voice takes the even bars, counting from 0.
 - Two neighbors may share their bars: in a ring of an odd number of voices, or when a new pipe or
   voice comes between voices that keep theirs.
-- treeplay leaves itself out of the family.
+- treeplay leaves itself out of the family. But given its own pid, it plays as the shell.
 - After a fatal signal, treeplay ends by that signal, or by the first of several. If SIGINT, SIGQUIT,
   SIGHUP, SIGTERM or SIGXCPU was ignored when it started, as under `nohup`, that stays ignored.
 - Ctrl-Z (SIGTSTP) ends every note on a step, within two steps, and then treeplay stops. That holds

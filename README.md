@@ -17,7 +17,8 @@ shell that runs a pipeline for six seconds, and then prints the same score from 
 To perform, run `echo $$` in the shell that you'll type in. In another terminal, give that pid to
 `treeplay play`, and send its output to [your synthesizer](#reaching-a-synthesizer). It plays until
 that shell exits or you press Ctrl-C. It won't overwrite a file. Without `--fast`, a replay is
-printed in time.
+printed in time. treeplay leaves itself out of the family, but given its own pid, it plays as the
+shell.
 
 Ctrl-Z ends the notes of a performance or a timed replay, and then suspends it. After `fg` it goes
 on, on the beat. For that, treeplay may send signals. The only one that it sends is SIGSTOP, to
@@ -56,7 +57,8 @@ Or use a named pipe, with any program that reads raw MIDI in place of `synth`:
 
 Either way, the synthesizer keeps running through Ctrl-Z, so it hears the notes end. Start it as a
 job of its own, at a prompt as above or in another terminal. In `treeplay … | synth`, or in one
-script, Ctrl-Z would stop them both.
+script, Ctrl-Z would stop them both. **There, Ctrl-C can end the reader first and leave notes
+hanging.**
 
 Voice 1 takes the first of the channels, and the list starts over when it runs out. So by default,
 voice 16 shares channel 1. **A receiver needs polyphony when voices share its channel.** When they
@@ -69,9 +71,9 @@ share a pitch there too:
 If your instrument only has a few octaves, give its lowest and highest pitches, as in
 `--range 48-72`. One range covers every channel. A note outside it moves by the fewest whole octaves
 that bring it inside, so 82 is played as 70, 35 as 59 and 72 as 72. It keeps its voice, timing and
-velocity, but if it lands on a pitch that another voice has on its channel, they share that as above.
-**A narrow range hides some of what memory does to the register,** since notes that are octaves apart
-may be played at one pitch.
+velocity, but if it lands on a pitch that another voice has on its channel, they share that key as
+above. **A narrow range hides some of what memory does to the register,** since notes that are
+octaves apart may be played at one pitch.
 
 ## Saving a MIDI file
 
@@ -147,7 +149,8 @@ though versions 1 and 2 have no record of their brief commands' time.
   treeplay is continued. A step that it was in the middle of printing comes out then, even off the
   beat.
 - A SIGCONT that comes in the instant before treeplay stops itself is missed, so it needs another. It
-  also stops if its shell exits in that instant.
+  also stops, where `sleep` wouldn't, if its shell exits in that instant or if it was started with
+  SIGTSTP blocked.
 - treeplay only stops at Ctrl-Z if /proc shows the shell that could continue it. So it plays on if that
   shell is outside its PID namespace, or is hidden from it. If the shell isn't its ancestor, finding
   it among thousands of processes can take more than two steps.
@@ -162,7 +165,9 @@ though versions 1 and 2 have no record of their brief commands' time.
   that a busy process exits, its parent exits without waiting, and a subreaper above their living
   grandparent collects it. The idle subreaper then swells.
 - A child's unheard time all arrives at one reading, where more than a core counts as one.
-- Twins are varied independently, so very rarely two draw the same phrase by chance.
+- It's a child's whole phrase that differs from its parent's, and an idle voice plays little of it. So
+  idle twins, or a call and its answer, can sound alike. Twins are varied independently, so two may
+  even draw the same phrase.
 - An export is built in memory, and then written to a hidden file beside its name. SIGKILL or a power
   cut can leave that file behind. On a disk that has neither hard links nor an exclusive rename, such
   as some shared folders, an export could replace a file that's created in the instant before it.

@@ -1,5 +1,8 @@
 # Reviews
 
+Each says what was seen at its commit. All that these two found has since been mended or settled, and
+README.md and NOTES.md say what holds today.
+
 ## 2027-01-08, of 80b32dc
 
 Two small bugs, both against NOTES.md. Neither leaves a note hanging or changes a replay.

@@ -64,6 +64,12 @@ test "the family is listed by generation and age, without strangers or the sampl
   expect sampled() == "sh:0 make:0 vim:0 cc:1"
 }
 
+test "given its own pid, the sampler is the shell" {
+  spawn(10, "treeplay", 1)
+  spawn(20, "sleep", 10)
+  expect Sampler { ..sampler, own_pid: 10 }.sample()?.map(each => each.pid) == [10, 20]
+}
+
 test "a process that vanishes or is hidden is left out, but another failure is reported" {
   spawn(10, "sh", 1)
   io.make_folders("/proc/20")
