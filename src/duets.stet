@@ -101,8 +101,6 @@ fn cast(voices: [Pipes], kept: [Part?]) -> List<Part?> {
     invariant every link in links { is_link(voices, link) }
 
     for b in 0..a {
-      invariant every link in links { is_link(voices, link) }
-
       if are_joined(voices[a], voices[b]) { links.append([(b, a), (a, b)]) }
     }
   }

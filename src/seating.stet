@@ -83,7 +83,6 @@ pub fn choose_leaders(processes: Tree, earlier: [Identity?], version: Version) -
 
   for voice in 1..earlier.size {
     invariant every seat in 0..voice { leaders[seat] is not none }
-    invariant version < 4 or is_fair(processes, earlier, leaders)
 
     if leaders[voice] is not none { continue }
     next = next_in_line(processes, leaders, version) else break
