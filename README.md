@@ -153,7 +153,8 @@ though versions 1 and 2 have no record of their brief commands' time.
   SIGTSTP blocked.
 - treeplay only stops at Ctrl-Z if /proc shows the shell that could continue it. So it plays on if that
   shell is outside its PID namespace, or is hidden from it. If the shell isn't its ancestor, finding
-  it among thousands of processes can take more than two steps.
+  it among thousands of processes can take more than two steps. The search reads only `status` files,
+  which a process that's stuck in `exec` doesn't stall. If one did stall, Ctrl-Z would wait for it.
 - A terminal sends Ctrl-Z to the whole pipeline, so a synthesizer that's in it only reads the endings
   if it keeps running. If its pipe is full, treeplay doesn't stop until they've been printed.
 - Notes also ring while the disk or /proc is stalled, but Ctrl-Z or a fatal signal still ends them.
@@ -217,8 +218,9 @@ These are proved of single parts of the program. How the parts are put together 
   loudness and answers is only tested.
 - Two voices that are joined and have opposite bars are given the same bars at the next reading, if
   they're still joined and the same processes lead them. That leaves out versions 1 to 3. A voice is
-  only given a partner that's joined to it and has the other bars. It's only tested that joined voices
-  get bars at all, which partner each answers, and that their notes keep to those bars.
+  only given a partner that's joined to it and has the other bars. It's only tested which voices a
+  pipe joins, that they get bars at all, which partner each answers, and that their notes keep to
+  those bars.
 - At every reading, a child's phrase is the one that its parent has then, with exactly three of the
   sixteen notes moved, by one or two notes of the scale. It stays the same as long as the child's
   name, its parent and that parent's phrase do. In versions 1 and 2, a child varies its parent's
