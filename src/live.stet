@@ -7,7 +7,7 @@ import ./music { Settings }
 import ./printer { Output }
 import ./procfs { Sampler }
 import ./readings { Reading }
-import ./recording
+import ./recording { Header }
 import ./stage { Stage }
 import ./suspension
 import ./versions
@@ -16,7 +16,7 @@ import ./versions
 pub fn play(shell_pid: Int, path: Path, settings: Settings, output: Output) {
   sampler = Sampler.new(shell_pid)
   file = io.create_new(path, none)
-  _ = add_line(file, recording.encode_settings(settings))
+  _ = add_line(file, recording.encode_header(Header { version: versions.latest, settings }))
   if not sampler.sees_pipes() {
     io.print_error("treeplay: pipes won't answer, since seeing them takes Linux 5.14 or later")
   }

@@ -9,7 +9,7 @@ import tasks
 import unix { SignalKind }
 import ./midi_model { as_hex, expect_every_key_released, read_export }
 import ./readings { Process, Reading, ReadingStep }
-import ./recording { encode_reading, encode_settings }
+import ./recording { Header, encode_header, encode_reading }
 import ./samples { c_major, process, reading, stat, status, with_times }
 import ./versions { Version }
 
@@ -24,13 +24,9 @@ fn with_tool(scene: fn()) {
 
 // A shell plays for a bar, and has a child from the third step to the fourth.
 fn short_take(child_name: Str = "ls") -> Text {
-  var text = "{encode_settings(c_major)}\n"
-  for step in 0..16 {
-    descendants = if 2 <= step < 4 { [process(2, child_name)][..] } else { [] }
-    text.add("{encode_reading(reading(step, descendants))}\n")
-  }
-
-  text
+  child = process(2, child_name)
+  readings = List.filled_by(16, step => reading(step, if 2 <= step < 4 { [child][..] } else { [] }))
+  take_of(versions.latest, readings)
 }
 
 const short_score = """
@@ -88,13 +84,19 @@ test "a signal ends the notes of a replay" with scenarios {
   })
 }
 
-fn take_of(version: Int, readings: [Reading], settings: Settings = c_major) -> Text {
-  header = encode_settings(settings).replace(`"version":4`, "\"version\":{version}")
+fn take_of(version: Version, readings: [Reading], settings: Settings = c_major) -> Text {
+  header = encode_header(Header { version, settings })
   "{header}\n" + readings.map(each => "{encode_reading(each)}\n").join("")
 }
 
+// No `Header` can hold a version that's yet to come, so this first line is written by hand.
+fn header_of_unknown_version(version: Int) -> Text {
+  settings = `{"tempo":120,"key":"c","scale":"major","voices":4}`
+  "\{\"version\":{version},\"settings\":{settings}}\n"
+}
+
 // The performance was held up just after its first step.
-fn suspended_take(version: Int) -> Text { take_of(version, [reading(0, []), reading(100, [])]) }
+fn suspended_take(version: Version) -> Text { take_of(version, [reading(0, []), reading(100, [])]) }
 
 test "a replay ends a note after a beat, without waiting for the next reading" with scenarios {
   with_tool(() => {
@@ -119,7 +121,7 @@ test "a recording of version 1 keeps the long note that was performed" with scen
 }
 
 // To save room, the score may have commas between its events.
-fn expect_score(version: Int, readings: [Reading], score: Str, settings: Settings = c_major) {
+fn expect_score(version: Version, readings: [Reading], score: Str, settings: Settings = c_major) {
   with_tool(() => {
     write_file("take", take_of(version, readings, settings))
     expect run_command("replay take --fast")
@@ -466,7 +468,8 @@ test "in a recording of version 3, it goes to the younger as was performed" with
 
 test "a recording of an unknown version isn't played" with scenarios {
   with_tool(() => {
-    write_file("take", take_of(99, [reading(0, [process(11, "sleep")])]))
+    line = encode_reading(reading(0, [process(11, "sleep")]))
+    write_file("take", header_of_unknown_version(99) + "{line}\n")
     outcome = run_command("replay take --fast")
     expect outcome.exit_code == 1 and outcome.stdout == "" and outcome.stderr.contains("version")
   })
@@ -527,6 +530,11 @@ fn expect_faithful_replay(player: HostProcess) {
   expect run_command("replay take --fast") == CommandResult { stdout: player.stdout() }
 }
 
+fn expect_recorded_settings(settings: Settings) {
+  header = Header { version: versions.latest, settings }
+  expect read_file("take")?.lines().first() == encode_header(header)
+}
+
 test "a performance ends with its shell, and replays exactly" with scenarios {
   with_tool(() => {
     player = start_playing("--tempo 133 --key f-sharp --scale dorian --voices 2")
@@ -534,8 +542,7 @@ test "a performance ends with its shell, and replays exactly" with scenarios {
     wait(1s)
     remove_file("/proc/7000/stat")
     expect player.wait_for_exit(1s) == 0
-    expect read_file("take")?.lines().first()
-      == encode_settings(Settings { tempo: 133, key: :f_sharp, scale: :dorian, voices: 2 })
+    expect_recorded_settings(Settings { tempo: 133, key: :f_sharp, scale: :dorian, voices: 2 })
     expect_faithful_replay(player)
   })
 }
@@ -885,13 +892,9 @@ test "a replay that was suspended doesn't play all that it missed at once" with 
 }
 
 // A step is 50 ms and a beat is 200. Every reading has a new child, and so a note.
-fn quick_take(steps: [ReadingStep]) -> Text {
-  var text = "{encode_settings(Settings { ..c_major, tempo: 300 })}\n"
-  for step in steps {
-    text.add("{encode_reading(reading(step, [process(step + 2, "ls")]))}\n")
-  }
-
-  text
+fn quick_take(steps: [ReadingStep], version: Version = versions.latest) -> Text {
+  readings = steps.map(step => reading(step, [process(step + 2, "ls")]))
+  take_of(version, readings, Settings { ..c_major, tempo: 300 })
 }
 
 test "wherever a replay is held up, each note keeps its place in the beat" (
@@ -976,10 +979,7 @@ test "whenever Ctrl-Z comes, a replay ends its notes early, and changes no other
 ) with scenarios {
   set_time_limit(120s)
   with_tool(() => {
-    write_file(
-      "take",
-      quick_take([0, 1, 2, 8, 9, 30]).replace(`"version":4`, "\"version\":{version}"),
-    )
+    write_file("take", quick_take([0, 1, 2, 8, 9, 30], version))
     var expected = run_command("replay take --fast").stdout.lines().map(line => copy line)
     var listener = start_listening("replay take")
     listener.listen_until(delay_ms)
@@ -1461,7 +1461,7 @@ test "raw messages are sent when their lines would have been, live and in a repl
 
     player.signal(:int)
     expect player.wait_for_exit(1s) == 130
-    expect read_file("take")?.lines().first() == encode_settings(usual)
+    expect_recorded_settings(usual)
     hex = modeled_hex("4", none)
     for step, bytes in sent {
       expect bytes == without_times(hex.lines().filter(line => ms_of(line) <= 125 * step))
@@ -1601,7 +1601,7 @@ test "an export that's refused writes nothing" with scenarios {
   far_apart = take_of(each(1, 3), [reading(0, []), reading(12_000_000, [])])
   (recorded, command, exit_code, words) = each(
     ("", "take out", 1, "line 1"),
-    (take_of(5, []), "take out", 1, "line 1"),
+    (header_of_unknown_version(5), "take out", 1, "line 1"),
     ("", "missing out", 1, "no such file"),
     (short_take(), "take missing/out", 1, "no such file"),
     (far_apart, "take out", 1, "268,435,455"),

@@ -1,9 +1,11 @@
 import ./samples { c_major, process, reading }
 
+const header = Header { version: versions.latest, settings: c_major }
+
 test "any name stays on one line and reads back" (name: Text) {
   saved = reading(7, [process(2, name)])
   expect not encode_reading(saved).contains("\n")
-  expect reads_back(c_major, saved)
+  expect reads_back(header, saved)
 }
 
 test "a reading that isn't a tree is refused" {
@@ -13,7 +15,7 @@ test "a reading that isn't a tree is refused" {
 }
 
 test "settings out of range, and other versions, are refused" {
-  line = encode_settings(c_major)
+  line = encode_header(header)
   expect line == `{"version":4,"settings":{"tempo":120,"key":"c","scale":"major","voices":4}}`
   expect decode_header(line.replace("120", "0")) fails json.Error { .. }
   for other in [0, 5] {
