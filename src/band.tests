@@ -1,5 +1,5 @@
 import ./readings { Process }
-import ./samples { c_major, process, reading }
+import ./samples { Few, Sighting, c_major, descendants_of, process, reading }
 
 // Plays four bars of the descendants that each step has, and returns all the events.
 fn perform(settings: Settings, descendants: fn(Size) -> List<Process>) -> List<Event> {
@@ -164,43 +164,13 @@ test "notes that started at different steps end in order between two readings" {
     == [(9, 1), (10, 0)]
 }
 
-type Few = Size where it < 6
-
-// Few pids, names and pipes, so that they meet again from one reading to the next.
-data Sighting {
-  pid: Few,
-  parent: Few,
-  name: Few,
-  cpu_ms: Size,
-  waited_ms: Size,
-  zombie: Few,
-  memory_kib: Size,
-  is_stopped: Bool,
-  input: Few,
-  output: Few,
-}
-
 test "in any family, only processes that are running sound, each in one voice" (
   settings: Settings,
   moments: List<(u8, List<Sighting>)>,
 ) {
   var band = Band.new(settings), sounding = Map<Size, Int>()
   for (gap, sightings) in moments {
-    var descendants = List<Process>()
-    for seen in sightings {
-      if descendants.any(other => other.pid == seen.pid + 2) { continue }
-      descendants.push(Process {
-        ..process(seen.pid + 2, "{seen.name}", parent: seen.parent % (descendants.size + 1)),
-        cpu_ms: seen.cpu_ms,
-        waited_ms: seen.waited_ms,
-        zombies: [process(seen.zombie + 2, "").identity()],
-        memory_kib: seen.memory_kib,
-        is_stopped: seen.is_stopped,
-        reads: [seen.input],
-        writes: [seen.output],
-      })
-    }
-
+    descendants = descendants_of(sightings)
     for event in band.play(reading(band.next_step + gap % 3, descendants)) {
       if event.starts is some(note) {
         sounding[event.voice] = note.player.pid

@@ -1,6 +1,6 @@
 import ./phrases { theme }
 import ./readings { Process }
-import ./samples { c_major, process, reading }
+import ./samples { Few, Sighting, c_major, descendants_of, process, reading }
 
 fn Family.phrases(self) -> List<Phrase> { @members.map(member => member.phrase) }
 
@@ -61,27 +61,12 @@ test "no two siblings with one name are ever the same twin" (moments: List<[Bool
   }
 }
 
-// Few pids and names, so that they meet again from one reading to the next.
-type Few = Size where it < 4
-data Sighting { pid: Few, parent: Few, is_yes: Bool }
-
-fn descendants_of(sightings: [Sighting]) -> List<Process> {
-  var descendants = List<Process>()
-  for seen in sightings {
-    if descendants.any(other => other.pid == seen.pid + 2) { continue }
-    name = if seen.is_yes { "yes" } else { "sh" }
-    descendants.push(process(seen.pid + 2, name, parent: seen.parent % (descendants.size + 1)))
-  }
-
-  descendants
-}
-
 test "whoever is renamed or adopted, each child varies its parent's phrase in its own way" (
   moments: List<[Sighting; 5]>,
 ) {
   var family = Family.new(versions.latest)
   for step, sightings in moments {
-    descendants = descendants_of(sightings)
+    descendants = descendants_of(sightings, pids: 4, names: 2)
     family.update(c_major, reading(step, descendants))
     var variations = Set<(Size, Text, Size)>()
     for at, child in descendants {
@@ -96,7 +81,7 @@ test "a renamed process's branch sounds as if it had always had that name" (
   sightings: [Sighting; 5],
   choice: Few,
 ) {
-  before = descendants_of(sightings)
+  before = descendants_of(sightings, pids: 4, names: 2)
   var after = copy before
   after[choice % after.size].name = "cat"
   var renamed = Family.new(versions.latest), always = Family.new(versions.latest)

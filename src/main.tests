@@ -120,13 +120,17 @@ test "a recording of version 1 keeps the long note that was performed" with scen
   })
 }
 
-// To save room, the score may have commas between its events.
-fn expect_score(version: Version, readings: [Reading], score: Str, settings: Settings = c_major) {
+// To save room, the lines may have commas between them.
+fn expect_replay(take_text: Str, options: Str, lines: Str) {
   with_tool(() => {
-    write_file("take", take_of(version, readings, settings))
-    expect run_command("replay take --fast")
-      == CommandResult { stdout: score.replace(", ", "\n") + "\n" }
+    write_file("take", take_text)
+    expect run_command("replay take --fast {options}")
+      == CommandResult { stdout: lines.replace(", ", "\n") + "\n" }
   })
+}
+
+fn expect_score(version: Version, readings: [Reading], score: Str, settings: Settings = c_major) {
+  expect_replay(take_of(version, readings, settings), "", score)
 }
 
 fn every_eighth_note(count: u8, processes: fn(Int) -> List<Process>) -> List<Reading> {
@@ -1221,27 +1225,14 @@ test "a wrong pid or option records nothing" with scenarios {
 const usual = Settings { tempo: 120, key: :c, scale: :minor_pentatonic, voices: 8 }
 const wc = process(11, "wc")
 
-// To save room, the messages may have commas between them.
-fn expect_hex(take_text: Str, options: Str, messages: Str) {
-  with_tool(() => {
-    write_file("take", take_text)
-    expect run_command("replay take --fast --output hex {options}")
-      == CommandResult { stdout: messages.replace(", ", "\n") + "\n" }
-  })
-}
-
-fn shell_with(step: ReadingStep, descendants: [Process]) -> Reading {
-  Reading { step, processes: [process(10, "sh")] + descendants }
-}
-
 test "sixteen voices leave out the drums' channel, and the last starts the list over"
     with scenarios {
   var processes: List<Process> = [Process { ..process(10, "sh"), memory_kib: 4000 }]
   for pid in 11..=25 { processes.push(process(pid, "sleep")) }
   crowd = take_of(3, [Reading { step: 0, processes }], Settings { ..usual, voices: 16 })
-  expect_hex(
+  expect_replay(
     crowd,
-    "",
+    "--output hex",
     """
       0 90 3c 44, 0 91 4f 44, 0 92 4b 44, 0 93 54 44, 0 94 4d 44, 0 95 52 44, 0 96 4f 44, 0 97 52 44
       0 98 54 44, 0 9a 4b 44, 0 9b 54 44, 0 9c 52 44, 0 9d 4f 44, 0 9e 54 44, 0 9f 52 44, 0 90 4b 44
@@ -1253,10 +1244,10 @@ test "sixteen voices leave out the drums' channel, and the last starts the list 
 }
 
 test "a child strikes its parent's pitch again, and doesn't end it by exiting" with scenarios {
-  readings = [0, 2, 3, 4].map(step => shell_with(step, if step == 2 { [wc][..] } else { [] }))
-  expect_hex(
+  readings = [0, 2, 3, 4].map(step => reading(step, if step == 2 { [wc][..] } else { [] }))
+  expect_replay(
     take_of(3, readings, usual),
-    "--channels 5",
+    "--output hex --channels 5",
     """
       0 94 48 44, 250 84 48 40, 250 94 48 38, 500 84 48 40
       """,
@@ -1264,10 +1255,10 @@ test "a child strikes its parent's pitch again, and doesn't end it by exiting" w
 }
 
 test "a shared pitch outlasts an ending at a skipped step, in version 2" with scenarios {
-  readings = [shell_with(0, []), shell_with(2, [wc]), shell_with(6, [])]
-  expect_hex(
+  readings = [reading(0, []), reading(2, [wc]), reading(6, [])]
+  expect_replay(
     take_of(2, readings, Settings { ..usual, tempo: 97 }),
-    "--channels 10",
+    "--output hex --channels 10",
     """
       0 99 48 44, 309 89 48 40, 309 99 48 38, 927 89 48 40, 927 99 52 38, 1082 89 52 40
       """,
@@ -1275,10 +1266,10 @@ test "a shared pitch outlasts an ending at a skipped step, in version 2" with sc
 }
 
 test "three voices in unison on two channels send two notes" with scenarios {
-  family = shell_with(1, [process(12, "gzip"), process(13, "cat"), process(15, "yes", 2)])
-  expect_hex(
+  family = reading(1, [process(12, "gzip"), process(13, "cat"), process(15, "yes", 2)])
+  expect_replay(
     take_of(3, [family], Settings { ..usual, voices: 3 }),
-    "--channels 3,16",
+    "--output hex --channels 3,16",
     """
       125 92 4d 3b, 125 9f 4d 38, 250 8f 4d 40, 250 82 4d 40
       """,
@@ -1286,8 +1277,8 @@ test "three voices in unison on two channels send two notes" with scenarios {
 }
 
 test "a shared pitch ends once at a pause, and once at damage" with scenarios {
-  resumed = Reading { ..shell_with(6, [wc]), follows_pause: true }
-  intact = take_of(3, [shell_with(0, []), shell_with(2, [wc]), resumed], usual)
+  resumed = Reading { ..reading(6, [wc]), follows_pause: true }
+  intact = take_of(3, [reading(0, []), reading(2, [wc]), resumed], usual)
   with_tool(() => {
     write_file("take", intact + `{"step":7,"proc`)
     outcome = run_command("replay take --fast --output hex --channels 1")
@@ -1309,7 +1300,7 @@ test "a note outside the range moves down or up into it" with scenarios {
     (1000, "116-127", "0 90 78 44, 500 80 78 40, 750 90 76 38, 875 80 76 40"),
   )
   shell = Process { ..process(1, "sh"), memory_kib }
-  expect_hex(two_readings([shell]), "--range {range}", messages)
+  expect_replay(two_readings([shell]), "--output hex --range {range}", messages)
 }
 
 test "one range covers every channel" with scenarios {
@@ -1319,9 +1310,9 @@ test "one range covers every channel" with scenarios {
     Process { ..process(3, "cat"), memory_kib: 1_048_576 },
   ]
   settings = Settings { ..usual, tempo: 100, key: :a, scale: :dorian }
-  expect_hex(
+  expect_replay(
     take_of(3, [0, 1, 6].map(step => Reading { step, processes }), settings),
-    "--channels 3,16,5 --range 48-72",
+    "--output hex --channels 3,16,5 --range 48-72",
     """
       0 92 39 44, 0 9f 47 44, 0 94 3b 44, 600 82 39 40, 600 8f 47 40, 600 84 3b 40
       900 92 40 38, 1050 82 40 40
@@ -1378,7 +1369,7 @@ fn drawn_readings(scenes: [Scene]) -> List<Reading> {
       if (scene.children >> bit) % 2 == 1 { children.push(child) }
     }
 
-    readings.push(Reading { ..shell_with(step, children), follows_pause: scene.follows_pause })
+    readings.push(Reading { ..reading(step, children), follows_pause: scene.follows_pause })
     step += 1
   }
 
@@ -1552,7 +1543,7 @@ fn expect_only_the_take() {
 }
 
 test "an export is written once, and never over another file" with scenarios {
-  recorded = take_of(3, [shell_with(0, []), shell_with(6, [])], usual)
+  recorded = take_of(3, [reading(0, []), reading(6, [])], usual)
   file = "4d546864 00000006 000000010060 4d54726b 0000001b 00ff510307a120"
     + "00904844 60804840 30905238 18805240 00ff2f00"
   with_tool(() => {

@@ -16,6 +16,45 @@ pub fn reading(step: ReadingStep, descendants: [Process]) -> Reading {
   Reading { step, processes }
 }
 
+pub type Few = Size where it < 6
+
+// A process for a test to generate. There are few pids, names and pipes, so that they meet again
+// from one reading to the next.
+pub data Sighting {
+  pid: Few,
+  parent: Few,
+  name: Few,
+  cpu_ms: Size,
+  waited_ms: Size,
+  zombie: Few,
+  memory_kib: Size,
+  is_stopped: Bool,
+  input: Few,
+  output: Few,
+}
+
+// Makes a shell's descendants, with at most that many different pids and names.
+pub fn descendants_of(sightings: [Sighting], pids: Int = 6, names: Int = 6) -> List<Process> {
+  var descendants = List<Process>()
+  for seen in sightings {
+    pid = seen.pid % pids + 2
+    if descendants.any(other => other.pid == pid) { continue }
+    name = ["sh", "yes", "cc", "ls", "make", "tee"][seen.name % names]
+    descendants.push(Process {
+      ..process(pid, name, parent: seen.parent % (descendants.size + 1)),
+      cpu_ms: seen.cpu_ms,
+      waited_ms: seen.waited_ms,
+      zombies: [process(seen.zombie + 2, "").identity()],
+      memory_kib: seen.memory_kib,
+      is_stopped: seen.is_stopped,
+      reads: [seen.input],
+      writes: [seen.output],
+    })
+  }
+
+  descendants
+}
+
 // What Linux has in /proc/PID/stat, for a process with 5 ticks of processor time and 200 pages.
 pub fn stat(pid: Int, name: Str, parent: Int, state: Str = "S", started: Int = 1) -> Text {
   "{pid} ({name}) {state} {parent} 1 1 0 -1 4194304 102 0 0 0 3 2 70 80 20 0 1 0 {started} 3133440 200 0\n"
