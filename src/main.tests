@@ -1,63 +1,33 @@
 // These tests run the real main on a simulated machine.
 import codec
+import sim
+import tasks
+import unix { SignalKind }
 import server/scenarios {
   CommandResult, HostProcess, main_host, read_file, read_file_bytes, remove_file, run_command,
   set_disk_fault, start_command, wait, write_file,
 }
-import sim
-import tasks
-import unix { SignalKind }
 import ./midi_model { as_hex, expect_every_key_released, read_export }
-import ./readings { Process, Reading, ReadingStep }
-import ./recording { Header, encode_header, encode_reading }
+import ./readings { Process, Reading }
+import ./recording { encode_reading }
 import ./samples { c_major, process, reading, stat, status, with_times }
+import ./scenes/helpers/listener { Arrival, Listener, slack_ms, start_listening }
+import ./scenes/helpers/player {
+  expect_every_note_ends, expect_faithful_replay, expect_recorded_settings, expect_replay, exported,
+  ms_of, start_playing,
+}
+import ./scenes/helpers/takes {
+  bulky_take, header_of_unknown_version, quick_take, short_score, short_take, take_of, usual,
+}
 import ./versions { Version }
 
 // Unless a scene says otherwise, the tool is a job of an interactive shell.
-fn with_tool(scene: fn()) {
+pub fn with_tool(scene: fn()) {
   scenarios.run(main, autostart: false, () => {
     write_file("/proc/50/status", status(parent: 1, group: 50, session: 50))
     write_file("/proc/self/status", status(parent: 50, group: 60, session: 50))
     scene()
   })
-}
-
-// A shell plays for a bar, and has a child from the third step to the fourth.
-fn short_take(child_name: Str = "ls") -> Text {
-  child = process(2, child_name)
-  readings = List.filled_by(16, step => reading(step, if 2 <= step < 4 { [child][..] } else { [] }))
-  take_of(versions.latest, readings)
-}
-
-const short_score = """
-  0 on 1 72 68 1 sh
-  250 on 2 79 56 2 ls
-  500 off 1 72
-  500 off 2 79
-  750 on 1 79 56 1 sh
-  1250 off 1 79
-  1500 on 1 76 68 1 sh
-  2000 off 1 76
-
-  """
-
-fn ms_of(line: Str) -> Int { line.cut(' ').0.to_int() else panic("a line has no time") }
-
-// Reads a score as a synthesizer would, and checks that its notes pair up and all end.
-fn expect_every_note_ends(score: Str) {
-  var sounding = Map<Text, Text>()
-  for line in score.lines() {
-    match line.words().list()[..] {
-      [_, "on", voice, pitch, _, _, _] => {
-        expect not sounding.has(voice)
-        sounding[voice] = pitch
-      }
-      [_, "off", voice, pitch] => expect sounding.swap_remove(voice) == pitch
-      else => panic("a line isn't an event")
-    }
-  }
-
-  expect sounding.is_empty()
 }
 
 test "a replay prints each event at its time, or all at once" with scenarios {
@@ -84,17 +54,6 @@ test "a signal ends the notes of a replay" with scenarios {
   })
 }
 
-fn take_of(version: Version, readings: [Reading], settings: Settings = c_major) -> Text {
-  header = encode_header(Header { version, settings })
-  "{header}\n" + readings.map(each => "{encode_reading(each)}\n").join("")
-}
-
-// No `Header` can hold a version that's yet to come, so this first line is written by hand.
-fn header_of_unknown_version(version: Int) -> Text {
-  settings = `{"tempo":120,"key":"c","scale":"major","voices":4}`
-  "\{\"version\":{version},\"settings\":{settings}}\n"
-}
-
 // The performance was held up just after its first step.
 fn suspended_take(version: Version) -> Text { take_of(version, [reading(0, []), reading(100, [])]) }
 
@@ -117,15 +76,6 @@ test "a recording of version 1 keeps the long note that was performed" with scen
     write_file("take", suspended_take(1))
     expect run_command("replay take --fast")
       == CommandResult { stdout: "0 on 1 72 68 1 sh\n12500 off 1 72\n" }
-  })
-}
-
-// To save room, the lines may have commas between them.
-fn expect_replay(take_text: Str, options: Str, lines: Str) {
-  with_tool(() => {
-    write_file("take", take_text)
-    expect run_command("replay take --fast {options}")
-      == CommandResult { stdout: lines.replace(", ", "\n") + "\n" }
   })
 }
 
@@ -519,26 +469,6 @@ test "a missing or empty recording is reported" with scenarios {
   })
 }
 
-// Starts to play a shell that has one child, and lets a second go by.
-fn start_playing(options: Str = "") -> HostProcess {
-  write_file("/proc/7000/stat", stat(7000, "sh", 1))
-  write_file("/proc/7001/stat", stat(7001, "yes", 7000))
-  player = start_command("play 7000 take {options}")
-  wait(1030ms)
-  expect player.stdout().contains(" 7001 yes\n")
-  player
-}
-
-fn expect_faithful_replay(player: HostProcess) {
-  expect_every_note_ends(player.stdout())
-  expect run_command("replay take --fast") == CommandResult { stdout: player.stdout() }
-}
-
-fn expect_recorded_settings(settings: Settings) {
-  header = Header { version: versions.latest, settings }
-  expect read_file("take")?.lines().first() == encode_header(header)
-}
-
 test "a performance ends with its shell, and replays exactly" with scenarios {
   with_tool(() => {
     player = start_playing("--tempo 133 --key f-sharp --scale dorian --voices 2")
@@ -693,9 +623,6 @@ test "a reading that's being saved at Ctrl-C is both kept and played, or neither
   })
 }
 
-// The child's name is so long that a replay has to keep reading the file.
-fn bulky_take() -> Text { short_take("x".repeat(100_000)) }
-
 // Each kind of file that's used while notes are sounding.
 table Stall   | command: Str     | path: Str {
   saving      | "play 7000 take" | "take"
@@ -726,61 +653,6 @@ test "a signal ends the notes, whichever file has stalled and whenever" (
     expect player.wait_for_exit(4s) == 143
   })
 }
-
-// A line of the score, and when the synthesizer got it.
-data Arrival { line: Text, due_ms: Int, heard_ms: Int }
-
-// Notes when each of a player's lines arrives.
-type Listener {
-  player: HostProcess,
-  began_ms: Int,
-  arrivals: List<Arrival> = [],
-  continued_ms: List<Int> = [],
-}
-
-const slack_ms = 2  // A sleep may last a millisecond too long, and so may the listener's.
-
-// The listener's clock starts with the first note.
-fn start_listening(arguments: Str) -> Listener {
-  write_file("/proc/7000/stat", stat(7000, "sh", 1))
-  player = start_command(arguments)
-  while player.stdout() == "" {
-    expect player.exit_code() is none
-    _ = tasks.sleep(1ms)
-  }
-
-  Listener { player, began_ms: scenarios.now() }
-}
-
-fn Listener.now_ms(self) -> Int { scenarios.now() - @began_ms }
-
-// Meanwhile the shell's child keeps being replaced, so that every step has a note.
-fn Listener.listen_until(edit self, end_ms: Int) {
-  while @now_ms() < end_ms {
-    for line in @player.stdout().lines()[@arrivals.size..] {
-      @arrivals.push(Arrival { line, due_ms: ms_of(line), heard_ms: @now_ms() })
-    }
-
-    child = stat(7001, "ls", 7000, started: 2 + @now_ms())
-    main_host().edit_disk(disk => { disk.files["/proc/7001/stat"] = copy child.bytes })
-    _ = tasks.sleep(1ms)
-  }
-}
-
-fn Listener.interrupt(edit self) {
-  @player.signal(:int)
-  @listen_until(@now_ms() + 250)
-  expect @player.exit_code() == 130
-  expect_faithful_replay(@player)
-}
-
-fn Listener.expect_late_by_at_most(self, limit_ms: Int) {
-  for arrival in @arrivals {
-    expect -slack_ms <= arrival.heard_ms - arrival.due_ms <= limit_ms
-  }
-}
-
-fn Listener.starts(self) -> List<Arrival> { @arrivals.filter(each => each.line.contains(" on ")) }
 
 test "every step's events are printed when they're due, live and in a replay" with scenarios {
   tempo = each(133, 300)
@@ -893,12 +765,6 @@ test "a replay that was suspended doesn't play all that it missed at once" with 
       expect (listener.starts()[at].heard_ms - expected_ms).abs() <= slack_ms
     }
   })
-}
-
-// A step is 50 ms and a beat is 200. Every reading has a new child, and so a note.
-fn quick_take(steps: [ReadingStep], version: Version = versions.latest) -> Text {
-  readings = steps.map(step => reading(step, [process(step + 2, "ls")]))
-  take_of(version, readings, Settings { ..c_major, tempo: 300 })
 }
 
 test "wherever a replay is held up, each note keeps its place in the beat" (
@@ -1222,9 +1088,6 @@ test "a wrong pid or option records nothing" with scenarios {
   })
 }
 
-const usual = Settings { tempo: 120, key: :c, scale: :minor_pentatonic, voices: 8 }
-const wc = process(11, "wc")
-
 test "sixteen voices leave out the drums' channel, and the last starts the list over"
     with scenarios {
   var processes: List<Process> = [Process { ..process(10, "sh"), memory_kib: 4000 }]
@@ -1242,6 +1105,8 @@ test "sixteen voices leave out the drums' channel, and the last starts the list 
       """,
   )
 }
+
+const wc = process(11, "wc")
 
 test "a child strikes its parent's pitch again, and doesn't end it by exiting" with scenarios {
   readings = [0, 2, 3, 4].map(step => reading(step, if step == 2 { [wc][..] } else { [] }))
@@ -1532,8 +1397,6 @@ test "a replay ends a shared pitch once, whenever it's suspended or interrupted"
     expect_every_key_released(player.stdout())
   })
 }
-
-fn exported() -> List<u8> { read_file_bytes("out") else panic("nothing was exported") }
 
 // This would also notice a temporary file.
 fn expect_only_the_take() {
