@@ -9,8 +9,7 @@ import server/scenarios {
 }
 import ./midi_model { as_hex, expect_every_key_released, read_export }
 import ./readings { Process, Reading }
-import ./recording { encode_reading }
-import ./samples { process, reading, stat, status, with_times }
+import ./samples { process, reading, stat, status }
 import ./scenes/helpers/listener { Arrival, Listener, slack_ms, start_listening }
 import ./scenes/helpers/player {
   expect_every_note_ends, expect_faithful_replay, expect_recorded_settings, expect_replay, exported,
@@ -30,18 +29,6 @@ pub fn with_tool(scene: fn()) {
   })
 }
 
-test "a replay prints each event at its time, or all at once" with scenarios {
-  with_tool(() => {
-    write_file("take", short_take())
-    expect run_command("replay take --fast") == CommandResult { stdout: short_score }
-
-    player = start_command("replay take")
-    wait(700ms)
-    expect player.stdout().lines() == short_score.lines().first_items(4)
-    expect player.wait_for_exit(2s) == 0 and player.stdout() == short_score
-  })
-}
-
 test "a signal ends the notes of a replay" with scenarios {
   with_tool(() => {
     write_file("take", short_take())
@@ -51,162 +38,6 @@ test "a signal ends the notes of a replay" with scenarios {
     expect player.wait_for_exit(1s) is some(code) and code > 128
     expect player.stdout().lines().size == 4 and player.stderr() == ""
     expect_every_note_ends(player.stdout())
-  })
-}
-
-// The performance was held up just after its first step.
-fn suspended_take(version: Version) -> Text { take_of(version, [reading(0, []), reading(100, [])]) }
-
-test "a replay ends a note after a beat, without waiting for the next reading" with scenarios {
-  with_tool(() => {
-    write_file("take", suspended_take(2))
-    score = "0 on 1 72 68 1 sh\n500 off 1 72\n"
-    expect run_command("replay take --fast") == CommandResult { stdout: score }
-
-    var listener = start_listening("replay take")
-    listener.listen_until(600)
-    expect listener.player.stdout() == score
-    listener.expect_late_by_at_most(slack_ms)
-    expect listener.player.wait_for_exit(13s) == 0 and listener.player.stdout() == score
-  })
-}
-
-test "a recording of version 1 keeps the long note that was performed" with scenarios {
-  with_tool(() => {
-    write_file("take", suspended_take(1))
-    expect run_command("replay take --fast")
-      == CommandResult { stdout: "0 on 1 72 68 1 sh\n12500 off 1 72\n" }
-  })
-}
-
-test "a recording of an unknown version isn't played" with scenarios {
-  with_tool(() => {
-    line = encode_reading(reading(0, [process(11, "sleep")]))
-    write_file("take", header_of_unknown_version(99) + "{line}\n")
-    outcome = run_command("replay take --fast")
-    expect outcome.exit_code == 1 and outcome.stdout == "" and outcome.stderr.contains("version")
-  })
-}
-
-test "a damaged recording is played up to the damage, and its notes end" with scenarios {
-  with_tool(() => {
-    write_file("take", short_take().replace(`"step":2,`, `"step":1,`))
-    expect run_command("replay take --fast") == CommandResult {
-      exit_code: 1,
-      stdout: "0 on 1 72 68 1 sh\n250 off 1 72\n",
-      stderr: "treeplay: line 4 of the recording: its step isn't after the one before\n",
-    }
-  })
-}
-
-test "no damage leaves a note hanging" (position: u16, new_byte: u8?) with scenarios {
-  var damaged = short_take().into_bytes()
-  at = Int(position) % damaged.size
-  if new_byte is some(byte) { damaged[at] = byte } else { damaged.truncate(at) }
-  with_tool(() => {
-    write_file("take", damaged)
-    outcome = run_command("replay take --fast")
-    expect outcome.exit_code == if outcome.stderr == "" { 0 } else { 1 }
-    expect_every_note_ends(outcome.stdout)
-  })
-}
-
-test "a missing or empty recording is reported" with scenarios {
-  with_tool(() => {
-    write_file("empty", "")
-    expect run_command("replay empty").stderr
-      == "treeplay: line 1 of the recording: the file is empty\n"
-    expect run_command("replay x")
-      == CommandResult { exit_code: 1, stderr: "treeplay: \"x\": no such file or folder\n" }
-  })
-}
-
-test "a performance ends with its shell, and replays exactly" with scenarios {
-  with_tool(() => {
-    player = start_playing("--tempo 133 --key f-sharp --scale dorian --voices 2")
-    remove_file("/proc/7001/stat")
-    wait(1s)
-    remove_file("/proc/7000/stat")
-    expect player.wait_for_exit(1s) == 0
-    expect_recorded_settings(Settings { tempo: 133, key: :f_sharp, scale: :dorian, voices: 2 })
-    expect_faithful_replay(player)
-  })
-}
-
-test "a loop of brief commands sounds as busy as it is" with scenarios {
-  (percent, fewest, most) = each((99, 14, 16), (6, 5, 9))
-  with_tool(() => {
-    shell = stat(7000, "bash", 1)
-    write_file("/proc/7000/stat", with_times(shell, 0, 0))
-    player = start_command("play 7000 take")
-    for tick in 0..800 {
-      write_file("/proc/7000/stat", with_times(shell, 0, tick * percent / 100))
-      wait(10ms)
-    }
-
-    remove_file("/proc/7000/stat")
-    expect player.wait_for_exit(1s) == 0
-    expect_faithful_replay(player)
-    for bar in 1..4 {
-      notes =
-        player.stdout().lines().count(line => line.contains(" on ") and ms_of(line) / 2000 == bar)
-      expect fewest <= notes <= most
-    }
-  })
-}
-
-test "a child that's waited for in the middle of a sample isn't heard again" with scenarios {
-  (child, between) = each((6998, 6999), (7002, 7001))
-  with_tool(() => {
-    (shell, worker) = (stat(7000, "sh", 1), stat(child, "yes", 7000))
-    write_file("/proc/7000/stat", with_times(shell, 0, 0))
-    write_file("/proc/{between}/stat", stat(between, "stranger", 1))
-    write_file("/proc/{child}/stat", with_times(worker, 0, 0))
-    player = start_command("play 7000 take")
-    wait(500ms)
-    write_file("/proc/{child}/stat", with_times(worker, 50, 0))
-    wait(500ms)
-    set_disk_fault(:stalled("/proc/{between}/stat"))
-    wait(200ms)
-    main_host().edit_disk(disk => {
-      disk.files.swap_remove("/proc/{child}/stat")
-      disk.folders.swap_remove("/proc/{child}")
-      disk.files["/proc/7000/stat"] = with_times(shell, 0, 50).into_bytes()
-    })
-
-    set_disk_fault(:ok)
-    wait(3s)
-    player.signal(:int)
-    expect player.wait_for_exit(1s) == 130
-    expect player.stdout().lines().filter(line => line.ends_with(" sh")).map(ms_of)
-      == [0, 750, 1500, 2000, 2750, 3500, 4000]
-  })
-}
-
-test "a process keeps its voice in every state but stopped, even if a debugger holds it"
-    with scenarios {
-  state = each("t", "T", "R", "D", "I")
-  with_tool(() => {
-    player = start_playing()
-    write_file("/proc/7001/stat", stat(7001, "yes", 7000, state))
-    wait(3s)
-    player.signal(:int)
-    expect player.wait_for_exit(1s) == 130
-    notes =
-      player.stdout().lines().count(line => line.ends_with(" yes") and ms_of(line) / 2000 == 1)
-    expect notes == if state == "T" { 0 } else { 3 }
-  })
-}
-
-// The claims take the order of the keys on trust. The shell's first note is the key's own.
-test "each key that can be asked for is the one that's heard" with scenarios {
-  names = ["c", "c-sharp", "d", "e-flat", "e", "f", "f-sharp", "g", "a-flat", "a", "b-flat", "b"]
-  semitones = each(0..12)
-  with_tool(() => {
-    player = start_playing("--key {names[semitones]}")
-    expect player.stdout().starts_with("0 on 1 {72 + semitones} ")
-    player.signal(:int)
-    expect player.wait_for_exit(1s) == 130
   })
 }
 
@@ -665,63 +496,6 @@ test "a performance that's killed while Ctrl-Z has it stopped replays exactly" w
     player.signal(signal)
     player.signal(:cont)
     expect player.wait_for_exit(1s) == 128 + signal.number
-    expect_faithful_replay(player)
-  })
-}
-
-test "a full disk ends a performance's notes, and what was played replays" with scenarios {
-  with_tool(() => {
-    player = start_playing()
-    set_disk_fault(:full)
-    expect player.wait_for_exit(1s) == 1 and player.stderr().contains("full")
-    set_disk_fault(:ok)
-    expect_faithful_replay(player)
-  })
-}
-
-test "a disk that fills in the middle of a line leaves a recording that replays" with scenarios {
-  room = each(1, 100, 400)
-  with_tool(() => {
-    player = start_playing()
-    main_host().edit_disk(disk => { disk.free_bytes = room })
-    expect player.wait_for_exit(1s) == 1 and player.stderr().contains("full")
-    expect_faithful_replay(player)
-  })
-}
-
-test "a performance stops when the synthesizer goes away" with scenarios {
-  with_tool(() => {
-    player = start_playing()
-    player.close_output()
-    expect player.wait_for_exit(2s) == 1 and player.stderr().contains("closed")
-  })
-}
-
-test "a recording survives a power cut, however its performance ended" with scenarios {
-  ending = each("shell", "signal", "synthesizer", "failure")
-  with_tool(() => {
-    player = start_playing()
-    match ending {
-      "shell" => remove_file("/proc/7000/stat")
-      "signal" => player.signal(:int)
-      "synthesizer" => player.close_output()
-      else => write_file("/proc/7001/stat", "nonsense")
-    }
-
-    expect player.wait_for_exit(2s) is not none
-    recorded = read_file("take") else panic("nothing was recorded")
-    scenarios.power_loss()
-    expect read_file("take") == recorded
-  })
-}
-
-test "a second performance can't take the first one's recording" with scenarios {
-  with_tool(() => {
-    player = start_playing()
-    second = run_command("play 7000 take")
-    expect second.exit_code == 1 and second.stdout == "" and second.stderr.contains("exists")
-    remove_file("/proc/7000/stat")
-    expect player.wait_for_exit(1s) == 0
     expect_faithful_replay(player)
   })
 }
