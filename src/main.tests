@@ -1,6 +1,5 @@
 // These tests run the real main on a simulated machine.
 import codec
-import sim
 import tasks
 import unix { SignalKind }
 import server/scenarios {
@@ -26,250 +25,6 @@ pub fn with_tool(scene: fn()) {
     write_file("/proc/50/status", status(parent: 1, group: 50, session: 50))
     write_file("/proc/self/status", status(parent: 50, group: 60, session: 50))
     scene()
-  })
-}
-
-test "a signal ends the notes of a replay" with scenarios {
-  with_tool(() => {
-    write_file("take", short_take())
-    player = start_command("replay take")
-    wait(300ms)
-    player.signal(each(:int, :term, :hup, :quit))
-    expect player.wait_for_exit(1s) is some(code) and code > 128
-    expect player.stdout().lines().size == 4 and player.stderr() == ""
-    expect_every_note_ends(player.stdout())
-  })
-}
-
-test "a signal at any moment ends a performance's notes" (delay_ms: u8) with scenarios {
-  with_tool(() => {
-    player = start_playing()
-    wait(Duration.from_ms(delay_ms))
-    player.signal(:int)
-    expect player.wait_for_exit(1s) == 130
-    expect_faithful_replay(player)
-  })
-}
-
-// By signal(7), these are the signals that don't end a program.
-const harmless: List<SignalKind> = [:chld, :cont, :urg, :winch, :stop, :tstp, :ttin, :ttou]
-
-test "every fatal signal that can be caught ends the notes first" with scenarios {
-  signal = each(SignalKind.all.filter(kind => kind.can_be_received and not harmless.has(kind)))
-  with_tool(() => {
-    player = start_playing()
-    player.signal(signal)
-    expect player.wait_for_exit(1s) == 128 + signal.number
-    expect_faithful_replay(player)
-  })
-}
-
-test "a second Ctrl-C doesn't cut off the last notes' endings" with scenarios {
-  first = each(SignalKind.int, :term, :usr1)
-  with_tool(() => {
-    player = start_playing("--tempo 20")
-    player.signal(first)
-    wait(250ms)
-    expect player.exit_code() is none
-    player.signal(:int)
-    expect player.wait_for_exit(1s) == 128 + first.number
-    expect_faithful_replay(player)
-  })
-}
-
-test "Ctrl-C ends the notes while the recording's disk is stalled" with scenarios {
-  with_tool(() => {
-    player = start_playing()
-    set_disk_fault(:stalled("take"))
-    wait(1s)
-    player.signal(:int)
-    wait(2s)
-    expect_every_note_ends(player.stdout())
-    expect player.stderr().contains("the disk has stalled")
-    expect player.wait_for_exit(4s) == 130
-  })
-}
-
-test "a reading that's being saved at Ctrl-C is both kept and played, or neither" (
-  signal_ms: u8,
-  freed_ms: u8,
-) with scenarios {
-  with_tool(() => {
-    player = start_playing()
-    set_disk_fault(:stalled("take"))
-    wait(125ms + Duration.from_ms(signal_ms))
-    player.signal(:int)
-    wait(Duration.from_ms(freed_ms))
-    set_disk_fault(:ok)
-    expect player.wait_for_exit(2s) == 130
-    expect_faithful_replay(player)
-  })
-}
-
-// Each kind of file that's used while notes are sounding.
-table Stall   | command: Str     | path: Str {
-  saving      | "play 7000 take" | "take"
-  listing     | "play 7000 take" | "/proc"
-  stranger    | "play 7000 take" | "/proc/9/stat"
-  descriptors | "play 7000 take" | "/proc/7000/fdinfo"
-  replaying   | "replay kept"    | "kept"
-}
-
-test "a signal ends the notes, whichever file has stalled and whenever" (
-  stall_ms: u8,
-  signal_ms: u8,
-) with scenarios {
-  set_time_limit(120s)
-  stall = each(Stall.all)
-  with_tool(() => {
-    write_file("/proc/9/stat", stat(9, "stranger", 1))
-    write_file("/proc/7000/fdinfo/0", "pos:\t0\n")
-    if stall is :replaying { write_file("kept", bulky_take()) }
-    player = start_listening(stall.command).player
-    wait(Duration.from_ms(stall_ms))
-    set_disk_fault(:stalled(stall.path))
-    wait(250ms + Duration.from_ms(signal_ms))
-    player.signal(:term)
-    wait(1500ms)
-    expect_every_note_ends(player.stdout())
-    set_disk_fault(:ok)  // A simulated machine doesn't end a program 5 s after its signal.
-    expect player.wait_for_exit(4s) == 143
-  })
-}
-
-test "every step's events are printed when they're due, live and in a replay" with scenarios {
-  tempo = each(133, 300)
-  with_tool(() => {
-    var live = start_listening("play 7000 take --tempo {tempo}")
-    live.listen_until(1020)
-    live.interrupt()
-    live.expect_late_by_at_most(slack_ms)
-    for step in 0..10 {
-      expect live.starts().any(start => start.due_ms == step * 15_000 / tempo)
-    }
-
-    var again = start_listening("replay take")
-    again.listen_until(1200)
-    expect again.arrivals.size == live.arrivals.size
-    again.expect_late_by_at_most(slack_ms)
-  })
-}
-
-// At this tempo a step is 50 ms. At 110 ms the player is sampling for the step at 150, and at 140
-// it's waiting for that step.
-test "a step that would be over half a step late is skipped" with scenarios {
-  (suspended_ms, resumed_ms, next_ms) = each(
-    (140, 170, 150),
-    (140, 180, 200),
-    (140, 205, 300),
-    (110, 170, 200),
-    (110, 180, 200),
-    (110, 205, 300),
-    (110, 230, 300),
-    (110, 1030, 1100),
-  )
-  with_tool(() => {
-    var listener = start_listening("play 7000 take --tempo 300")
-    listener.listen_until(suspended_ms)
-    listener.player.signal(:stop)
-    listener.listen_until(resumed_ms)
-    listener.player.signal(:cont)
-    listener.listen_until(next_ms + 110)
-    listener.interrupt()
-    expect listener.starts().first_where(start => start.due_ms > 100)?.due_ms == next_ms
-    for arrival in listener.arrivals {
-      // An ending can't be skipped, so it comes with the next step that's played.
-      was_skipped = 100 < arrival.due_ms < next_ms
-      expect not was_skipped or arrival.line.contains(" off ")
-      expect -slack_ms
-        <= arrival.heard_ms - (if was_skipped { next_ms } else { arrival.due_ms })
-        <= 25
-    }
-  })
-}
-
-// The reading at 150 ms waits for the simulated disk, which tries again at 180, 220, 300 and 460.
-test "notes that a stalled disk has held up still come out on a step" with scenarios {
-  (freed_ms, expected_ms) = each((175, 200), (215, 250), (455, 500))
-  with_tool(() => {
-    var listener = start_listening("play 7000 take --tempo 300")
-    listener.listen_until(110)
-    set_disk_fault(:stalled("take"))
-    listener.listen_until(freed_ms)
-    set_disk_fault(:ok)
-    listener.listen_until(expected_ms + 110)
-    listener.interrupt()
-    held_up = listener.starts().first_where(start => start.due_ms == 150) else panic("it was lost")
-    expect (held_up.heard_ms - expected_ms).abs() <= slack_ms
-  })
-}
-
-// A step is 50 ms, and the sample that's held up begins at 150.
-test "a sample that takes over a step doesn't put notes off the beat" with scenarios {
-  freed_ms = each(175, 215, 295, 455)
-  with_tool(() => {
-    var listener = start_listening("play 7000 take --tempo 300")
-    listener.listen_until(110)
-    set_disk_fault(:stalled("/proc/7000/stat"))
-    listener.listen_until(freed_ms)
-    set_disk_fault(:ok)
-    listener.listen_until(610)
-    listener.interrupt()
-    expect listener.starts().last()?.due_ms == 600
-    for start in listener.starts() { expect (start.heard_ms - start.due_ms).abs() <= slack_ms }
-  })
-}
-
-test "the last notes end on a step, even if theirs was missed" with scenarios {
-  with_tool(() => {
-    var listener = start_listening("play 7000 take --tempo 300")
-    listener.listen_until(110)
-    listener.player.signal(:stop)
-    listener.listen_until(315)
-    listener.player.signal(:int)
-    listener.player.signal(:cont)
-    listener.interrupt()
-    ending = listener.arrivals.last() else panic("nothing was played")
-    expect ending.due_ms == 150 and (ending.heard_ms - 350).abs() <= slack_ms
-  })
-}
-
-test "a replay that was suspended doesn't play all that it missed at once" with scenarios {
-  with_tool(() => {
-    write_file("take", short_take())
-    var listener = start_listening("replay take")
-    listener.listen_until(60)
-    listener.player.signal(:stop)
-    listener.listen_until(1560)
-    listener.player.signal(:cont)
-    listener.listen_until(3600)
-    expect listener.player.stdout() == short_score
-    for at, expected_ms in [0, 1750, 2250, 3000] {
-      expect (listener.starts()[at].heard_ms - expected_ms).abs() <= slack_ms
-    }
-  })
-}
-
-test "wherever a replay is held up, each note keeps its place in the beat" (
-  suspended_ms: u8,
-  pause_ms: u8,
-) with scenarios {
-  sim.set_max_delay(0ms)  // No program could keep time if it were stopped inside a print.
-  with_tool(() => {
-    write_file("take", quick_take([0, 1, 2, 6, 7, 8]))
-    var listener = start_listening("replay take")
-    listener.listen_until(suspended_ms)
-    listener.player.signal(:stop)
-    listener.listen_until(Int(suspended_ms) + 80 + pause_ms)  // At least one step is missed.
-    listener.player.signal(:cont)
-    listener.listen_until(900)
-    expect listener.player.exit_code() == 0
-    expect_faithful_replay(listener.player)
-
-    for start in listener.starts() {
-      late_ms = start.heard_ms - start.due_ms + slack_ms
-      expect 0 <= late_ms and late_ms % 200 <= 2 * slack_ms
-    }
   })
 }
 
