@@ -1,6 +1,6 @@
 // Recordings for the scenes to replay and export.
 import /src/music { Settings }
-import /src/readings { Reading, ReadingStep }
+import /src/readings { Process, Reading, ReadingStep }
 import /src/recording { Header, encode_header, encode_reading }
 import /src/samples { c_major, process, reading }
 import /src/versions { Version }
@@ -45,4 +45,9 @@ pub fn bulky_take() -> Text { short_take("x".repeat(100_000)) }
 pub fn quick_take(steps: [ReadingStep], version: Version = versions.latest) -> Text {
   readings = steps.map(step => reading(step, [process(step + 2, "ls")]))
   take_of(version, readings, Settings { ..c_major, tempo: 300 })
+}
+
+// These processes are there at steps 0 and 6.
+pub fn two_readings(processes: [Process]) -> Text {
+  take_of(3, [0, 6].map(step => Reading { step, processes }), usual)
 }
