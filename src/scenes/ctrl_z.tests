@@ -17,8 +17,8 @@ fn Listener.allowance_ms(self, arrival: Arrival) -> Int {
   slack_ms + if is_waking { 25 } else { 0 }
 }
 
-// Sends Ctrl-Z, and continues the player `stopped_ms` after it has to have stopped. A step is 50
-// ms. Returns the lines that came meanwhile.
+// Sends Ctrl-Z, and continues the player `stopped_ms` after it has to have stopped. Returns the
+// lines that came meanwhile. A step is 50 ms.
 fn Listener.suspend(edit self, stopped_ms: Int) -> List<Arrival> {
   (sent_ms, earlier) = (@now_ms(), @player.stdout().lines().size)
   @player.signal(:tstp)

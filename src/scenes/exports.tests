@@ -11,7 +11,8 @@ import /src/midi_model { expect_every_key_released, read_export }
 import /src/samples { process, reading }
 import ./helpers/player { exported }
 import ./helpers/takes {
-  bulky_take, header_of_unknown_version, short_take, take_of, two_readings, usual,
+  bulky_take, header_of_unknown_version, paused_and_damaged_take, short_take, take_of, two_readings,
+  usual,
 }
 
 // This would also notice a temporary file.
@@ -112,6 +113,19 @@ test "a damaged take's export ends one step after its last good reading" with sc
     write_file("take", take_of(3, readings[..count]) + `{"step":9,"proc`)
     expect run_command("export take out").exit_code == 1
     expect read_export(exported(), 120).1 == end
+  })
+}
+
+test "a damaged take's export keeps its pause, on the chosen channel and in the range"
+    with scenarios {
+  file = "4d546864000000060000000100604d54726b0000003b00ff5103030d40"
+    + "0091304400913544608130400081354030913738188137407891344400913044"
+    + "6081344000813040009130441881304000ff2f00"
+  with_tool(() => {
+    write_file("take", paused_and_damaged_take())
+    outcome = run_command("export take out --channels 2 --range 48-59")
+    expect outcome.exit_code == 1 and outcome.stdout == "" and outcome.stderr.contains("line 6")
+    expect codec.hex(exported()) == file
   })
 }
 

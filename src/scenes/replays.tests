@@ -6,7 +6,9 @@ import /src/samples { process, reading }
 import /src/versions { Version }
 import ./helpers/listener { slack_ms, start_listening }
 import ./helpers/player { expect_every_note_ends }
-import ./helpers/takes { header_of_unknown_version, short_score, short_take, take_of }
+import ./helpers/takes {
+  header_of_unknown_version, paused_and_damaged_take, short_score, short_take, take_of,
+}
 
 test "a replay prints each event at its time, or all at once" with scenarios {
   with_tool(() => {
@@ -64,6 +66,20 @@ test "a damaged recording is played up to the damage, and its notes end" with sc
       stdout: "0 on 1 72 68 1 sh\n250 off 1 72\n",
       stderr: "treeplay: line 4 of the recording: its step isn't after the one before\n",
     }
+  })
+}
+
+test "a timed replay plays a recorded pause, and then stops at damage" with scenarios {
+  score = """
+    0 on 1 72 68 10 sh, 0 on 2 77 68 11 sleep, 200 off 1 72, 200 off 2 77, 300 on 1 79 56 10 sh
+    350 off 1 79, 600 on 1 76 68 10 sh, 600 on 2 72 68 11 sleep, 800 off 1 76, 800 off 2 72
+    800 on 1 72 68 10 sh, 850 off 1 72
+    """
+  with_tool(() => {
+    write_file("take", paused_and_damaged_take())
+    outcome = run_command("replay take")
+    expect outcome.exit_code == 1 and outcome.stderr.contains("line 6")
+    expect outcome.stdout == score.replace(", ", "\n") + "\n"
   })
 }
 

@@ -111,6 +111,91 @@ test "a renamed shell keeps its theme, and its child keeps its phrase" with scen
     """)
 }
 
+test "an adopted process varies its new parent's phrase, and its new twin keeps its own"
+    with scenarios {
+  readings = every_eighth_note(12, step => {
+    older = Process { ..process(12, "sleep"), started: 2 }
+    younger = Process { ..process(13, "sleep"), started: 3 }
+    if step >= 8 { return [process(10, "sh"), older, younger] }
+    [process(10, "sh"), process(11, "bash"), younger, Process { ..older, parent: 1 }]
+  })
+
+  expect_score(4, readings, """
+    0 on 1 72 68 10 sh, 0 on 2 81 68 11 bash, 0 on 3 77 68 13 sleep, 0 on 4 79 68 12 sleep
+    250 off 3 77, 250 on 3 79 56 13 sleep, 500 off 1 72, 500 off 2 81, 500 off 4 79
+    500 on 2 76 68 11 bash, 500 on 4 76 68 12 sleep, 750 off 3 79, 750 on 1 79 56 10 sh
+    1000 off 2 76, 1000 off 4 76, 1000 on 3 79 68 13 sleep, 1250 off 1 79, 1250 on 4 76 56 12 sleep
+    1500 off 3 79, 1500 on 1 76 68 10 sh, 1500 on 3 72 68 13 sleep, 1750 off 4 76
+    1750 on 4 72 56 12 sleep, 2000 off 1 76, 2000 off 3 72, 2000 on 1 72 68 10 sh, 2250 off 4 72
+    2250 on 3 79 56 13 sleep, 2500 off 1 72, 2500 on 4 76 68 12 sleep, 2750 off 3 79
+    2750 on 1 79 56 10 sh, 2875 off 1 79, 2875 off 4 76
+    """)
+}
+
+test "in a recording of version 1, a renamed process shares its younger twin's phrase"
+    with scenarios {
+  readings = every_eighth_note(9, step => [
+    process(10, "sh"),
+    process(11, if step == 0 { "bash" } else { "yes" }),
+    process(12, "yes"),
+  ])
+  expect_score(1, readings, """
+    0 on 1 72 68 10 sh, 0 on 2 81 68 11 bash, 0 on 3 74 68 12 yes, 250 off 2 81, 250 off 3 74
+    250 on 2 76 56 11 yes, 250 on 3 76 56 12 yes, 500 off 1 72, 750 off 2 76, 750 off 3 76
+    750 on 1 79 56 10 sh, 1000 on 2 79 68 11 yes, 1000 on 3 79 68 12 yes, 1250 off 1 79
+    1500 off 2 79, 1500 off 3 79, 1500 on 1 76 68 10 sh, 1750 on 2 76 56 11 yes
+    1750 on 3 76 56 12 yes, 2000 off 1 76, 2000 on 1 72 68 10 sh, 2125 off 1 72, 2125 off 2 76
+    2125 off 3 76
+    """)
+}
+
+test "the register drops at each size of memory, and a reused pid sounds at once" with scenarios {
+  sizes_kib: [Size] = [2047, 2048, 16_383, 16_384, 131_071, 131_072, 1_048_575, 1_048_576]
+  readings = List.filled_by(8, bar => Reading {
+    step: 16 * bar,
+    processes: [
+      Process { ..process(10, "sh"), memory_kib: sizes_kib[bar] },
+      Process { ..process(11, "a b\né"), started: bar + 1 },
+    ],
+  })
+
+  expect_score(
+    4,
+    readings,
+    """
+      0 on 1 78 68 10 sh, 0 on 2 85 68 11 a_b__, 451 off 1 78, 451 off 2 85, 1804 on 1 66 68 10 sh
+      1804 on 2 85 68 11 a_b__, 2255 off 1 66, 2255 off 2 85, 3609 on 1 66 68 10 sh
+      3609 on 2 85 68 11 a_b__, 4060 off 1 66, 4060 off 2 85, 5413 on 1 54 68 10 sh
+      5413 on 2 85 68 11 a_b__, 5864 off 1 54, 5864 off 2 85, 7218 on 1 54 68 10 sh
+      7218 on 2 85 68 11 a_b__, 7669 off 1 54, 7669 off 2 85, 9022 on 1 42 68 10 sh
+      9022 on 2 85 68 11 a_b__, 9473 off 1 42, 9473 off 2 85, 10827 on 1 42 68 10 sh
+      10827 on 2 85 68 11 a_b__, 11278 off 1 42, 11278 off 2 85, 12631 on 1 30 68 10 sh
+      12631 on 2 85 68 11 a_b__, 12744 off 1 30, 12744 off 2 85
+      """,
+    Settings { ..c_major, tempo: 133, key: :f_sharp, scale: :blues },
+  )
+}
+
+test "a zombie's time isn't heard again, but that of later brief commands is" with scenarios {
+  readings = List.filled_by(20, step => {
+    var processes: List<Process> = [process(10, "sh")]
+    child = Process { ..process(11, "yes"), cpu_ms: 125 * step }
+    if step < 5 { processes.push(child) }
+    if 5 <= step < 8 { processes[0].zombies.push(child.identity()) }
+    if step >= 8 { processes[0].waited_ms = 500 + 125 * max(step - 11, 0) }
+    Reading { step, processes }
+  })
+
+  expect_score(4, readings, """
+    0 on 1 72 68 10 sh, 0 on 2 74 68 11 yes, 250 off 2 74, 250 on 2 76 69 11 yes, 375 off 2 76
+    375 on 2 76 74 11 yes, 500 off 1 72, 500 off 2 76, 500 on 2 74 89 11 yes, 625 off 2 74
+    750 on 1 79 56 10 sh, 1250 off 1 79, 1500 on 1 76 76 10 sh, 1750 off 1 76, 1750 on 1 74 74 10 sh
+    1875 off 1 74, 1875 on 1 76 77 10 sh, 2000 off 1 76, 2000 on 1 72 92 10 sh, 2125 off 1 72
+    2125 on 1 76 82 10 sh, 2250 off 1 76, 2250 on 1 74 83 10 sh, 2375 off 1 74
+    2375 on 1 76 84 10 sh, 2500 off 1 76
+    """)
+}
+
 fn loop_with_a_gap() -> List<Reading> {
   readings = [0, 1, 2, 3, 4, 5, 6, 22].map(step => Reading {
     step,
@@ -298,6 +383,38 @@ test "a new pipe between two voices that keep the same bars leaves them sharing 
       3875 off 5 74
       """,
     eight_voices,
+  )
+}
+
+test "a folded process lends its load, memory and pipe to its parent until it stops"
+    with scenarios {
+  readings = every_eighth_note(16, step => [
+    process(10, "sh"),
+    process(11, "make"),
+    Process { ..process(12, "cat"), reads: [5] },
+    Process {
+      ..process(13, "cc", parent: 1),
+      cpu_ms: 125 * min(step, 24),
+      memory_kib: 20_000,
+      is_stopped: step >= 24,
+      writes: [5],
+    },
+  ])
+  expect_score(
+    4,
+    readings,
+    """
+      0 on 1 75 68 10 sh, 0 on 2 59 71 11 make, 250 off 2 59, 250 on 2 55 67 11 make, 500 off 1 75
+      500 off 2 55, 500 on 2 55 84 11 make, 750 off 2 55, 750 on 1 83 56 10 sh
+      750 on 2 51 77 11 make, 1000 off 2 51, 1000 on 2 57 92 11 make, 1250 off 1 83, 1250 off 2 57
+      1250 on 2 53 83 11 make, 1500 off 2 53, 1500 on 1 79 68 10 sh, 1500 on 2 51 97 11 make
+      1750 off 2 51, 1750 on 2 53 86 11 make, 2000 off 1 79, 2000 off 2 53, 2000 on 1 75 68 10 sh
+      2000 on 3 81 68 12 cat, 2500 off 1 75, 2500 off 3 81, 2500 on 3 75 68 12 cat
+      2750 on 1 83 56 10 sh, 3000 off 3 75, 3000 on 2 81 68 11 make, 3250 off 1 83
+      3250 on 3 79 56 12 cat, 3500 off 2 81, 3500 on 1 79 68 10 sh, 3500 on 2 75 68 11 make
+      3750 off 3 79, 3750 on 3 75 56 12 cat, 3875 off 1 79, 3875 off 2 75, 3875 off 3 75
+      """,
+    Settings { ..c_major, key: :e_flat, scale: :whole_tone, voices: 3 },
   )
 }
 

@@ -51,3 +51,10 @@ pub fn quick_take(steps: [ReadingStep], version: Version = versions.latest) -> T
 pub fn two_readings(processes: [Process]) -> Text {
   take_of(3, [0, 6].map(step => Reading { step, processes }), usual)
 }
+
+// It has a pause before step 12. Its line 6 is damaged, since it repeats the step before.
+pub fn paused_and_damaged_take() -> Text {
+  processes: List<Process> = [process(10, "sh"), process(11, "sleep")]
+  readings = [0, 6, 12, 16, 16].map(step => Reading { step, follows_pause: step == 12, processes })
+  take_of(4, readings, Settings { ..c_major, tempo: 300 })
+}
