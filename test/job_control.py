@@ -7,16 +7,8 @@ import os
 import pty
 import signal
 import subprocess
-import time
 
-PROGRAM = os.environ["PROGRAM"]
-
-
-def wait_for(what, condition):
-    deadline = time.monotonic() + 30
-    while not condition():
-        assert time.monotonic() < deadline, f"timed out waiting for {what}"
-        time.sleep(0.01)
+from helpers import PROGRAM, reset_signals, state_of, wait_for, write_busy_take
 
 
 def score():
@@ -32,16 +24,6 @@ def is_silent():
 def wait_for_notes(what, count):
     goal = score().count(" on ") + count
     wait_for(what, lambda: score().count(" on ") >= goal)
-
-
-def write_busy_take(path):
-    """It has a note every 50 ms, for a minute."""
-    with open(path, "w") as take:
-        settings = {"tempo": 300, "key": "c", "scale": "major", "voices": 1}
-        print(json.dumps({"version": 4, "settings": settings}), file=take)
-        for step in range(1200):
-            shell = {"pid": 1, "started": 1, "parent": 0, "name": "sh", "cpu_ms": 50 * step, "memory_kib": 1}
-            print(json.dumps({"step": step, "processes": [shell]}), file=take)
 
 
 def a_terminals_own_command_plays_on_until_ctrl_c(launcher, arguments, take):
@@ -71,13 +53,6 @@ def a_terminals_own_command_plays_on_until_ctrl_c(launcher, arguments, take):
     assert is_silent(), score()
     with open(take) as recording:
         assert not any(json.loads(line).get("follows_pause") for line in recording)
-
-
-def state_of(pid):
-    """Returns Z for any process that has exited."""
-    with contextlib.suppress(FileNotFoundError, ProcessLookupError), open(f"/proc/{pid}/stat") as stat:
-        return stat.read().rpartition(")")[2].split()[0]
-    return "Z"
 
 
 def become_session(new_groups, has_peer, report):
@@ -141,11 +116,8 @@ def it_stops_just_where_sleep_does(new_groups, has_peer, departed):
         wait_for("it to exit", lambda: state_of(player) == "Z")
 
 
-# The players inherit these, even if the tests were started in the background.
-for inherited in (signal.SIGINT, signal.SIGTSTP, signal.SIGHUP):
-    signal.signal(inherited, signal.SIG_DFL)
-
-write_busy_take("busy")
+reset_signals()
+write_busy_take("busy", version=4, tempo=300, voices=1, minutes=1)
 assert {False, True} == {it_stops_just_where_sleep_does(new_groups, has_peer, departed)
                          for depth in (1, 2, 3)
                          for new_groups in itertools.product((True, False), repeat=depth)

@@ -9,7 +9,8 @@ import subprocess
 import sys
 import time
 
-PROGRAM = os.environ["PROGRAM"]
+from helpers import PROGRAM, reset_signals, state_of, wait_for
+
 C_MINOR_PENTATONIC = {0, 3, 5, 7, 10}
 
 
@@ -42,11 +43,17 @@ class Show:
         return [(int(w[0]) // self.step_ms, int(w[3])) for w in starts if name in (None, w[6])]
 
     def wait_for(self, what, condition):
-        deadline = time.monotonic() + 30
-        while not condition():
+        """Fails at once if treeplay exits first. It seldom looks, since a crowd's take is long."""
+        def is_met():
+            if condition():
+                return True
             assert self.player.poll() is None, f"treeplay exited before {what}"
-            assert time.monotonic() < deadline, f"timed out waiting for {what}"
-            time.sleep(0.1)
+            return False
+
+        wait_for(what, is_met, interval=0.1)
+
+    def is_stopped(self):
+        return state_of(self.player.pid) == "T"
 
     def check_ending(self, exit_code):
         assert self.player.wait(30) == exit_code, self.player.returncode
@@ -106,7 +113,7 @@ def a_loop_of_brief_commands_is_heard_through_its_shell():
     with performing("loop") as show:
         show.type("while [ $SECONDS -lt 100 ]; do sha256sum $BASH > /dev/null; done")
 
-        # The loop may not get a whole core here, so src/main.tests has the exact numbers.
+        # The loop may not get a whole core here, so the scenes in src/ have the exact numbers.
         def has_busy_bar():
             bars = [step // 16 for step, _ in show.notes("bash")]
             return any(bars.count(bar) >= 10 for bar in bars)
@@ -138,12 +145,7 @@ def a_program_that_outlives_its_main_thread_is_still_heard_in_full():
         show.type(f"'{sys.executable}' worker.py | sleep 100 &")
         show.wait_for("the pipeline", lambda: len(show.latest()) == 3)
         pid = show.latest()[1]["pid"]
-
-        def has_main_thread():
-            with open(f"/proc/{pid}/stat") as stat:
-                return ") Z " not in stat.read()
-
-        show.wait_for("its main thread to end", lambda: not has_main_thread())
+        show.wait_for("its main thread to end", lambda: state_of(pid) == "Z")
         count = len(show.readings())
         show.wait_for("a fresh reading", lambda: len(show.readings()) > count + 1)
         _, worker, reader = show.latest()
@@ -186,10 +188,9 @@ def a_signal_ends_it_even_if_the_synthesizer_has_stopped_reading():
     os.write(writer, bytes(fcntl.fcntl(writer, fcntl.F_GETPIPE_SZ)))
     player = subprocess.Popen([PROGRAM, "play", str(os.getpid()), "stuck.jsonl"], stdout=writer)
     try:
-        deadline = time.monotonic() + 30
-        while not os.path.exists("stuck.jsonl") or len(whole_lines("stuck.jsonl")) < 2:
-            assert time.monotonic() < deadline, "timed out waiting for a reading"
-            time.sleep(0.1)
+        wait_for("a reading",
+                 lambda: os.path.exists("stuck.jsonl") and len(whole_lines("stuck.jsonl")) >= 2,
+                 interval=0.1)
         player.send_signal(signal.SIGTERM)
         assert player.wait(30) == -signal.SIGTERM, player.returncode
     finally:
@@ -198,8 +199,8 @@ def a_signal_ends_it_even_if_the_synthesizer_has_stopped_reading():
         os.close(writer)
 
 
-def a_suspended_player_comes_back_on_the_beat():
-    with performing("suspended") as show:
+def a_player_comes_back_on_the_beat_after_sigstop():
+    with performing("sigstop") as show:
         show.player.send_signal(signal.SIGSTOP)
         time.sleep(1)
         show.player.send_signal(signal.SIGCONT)
@@ -210,19 +211,14 @@ def a_suspended_player_comes_back_on_the_beat():
         show.check_ending(-signal.SIGHUP)
 
 
-def is_stopped(process):
-    with open(f"/proc/{process.pid}/stat") as stat:
-        return ") T " in stat.read()
-
-
 def suspend_and_continue(show):
     count = len(show.notes("yes"))
     show.wait_for("busy voices", lambda: len(show.notes("yes")) > count + 12)
     show.player.send_signal(signal.SIGTSTP)
-    show.wait_for("it to stop", lambda: is_stopped(show.player))
+    show.wait_for("it to stop", show.is_stopped)
     assert len(whole_lines(show.score)) == 2 * len(show.notes()), "notes are still sounding"
     time.sleep(0.3)
-    assert is_stopped(show.player)
+    assert show.is_stopped()
     show.player.send_signal(signal.SIGCONT)
 
 
@@ -255,7 +251,7 @@ def ctrl_z_stops_a_replay_that_is_waiting_for_its_recording():
             print(*whole_lines(show.take)[:2], sep="\n", file=show.player.stdin, flush=True)
             show.wait_for("the first note", show.notes)
             show.player.send_signal(signal.SIGTSTP)
-            show.wait_for("it to stop", lambda: is_stopped(show.player))
+            show.wait_for("it to stop", show.is_stopped)
             assert len(whole_lines(show.score)) == lines_when_stopped
             show.player.send_signal(signal.SIGCONT)
             show.player.stdin.close()
@@ -266,7 +262,7 @@ def killing_a_suspended_job_ends_it_promptly():
     for attempt in range(3):
         with performing(f"killed-{attempt}") as show:
             show.player.send_signal(signal.SIGTSTP)
-            show.wait_for("it to stop", lambda: is_stopped(show.player))
+            show.wait_for("it to stop", show.is_stopped)
             show.player.send_signal(signal.SIGTERM)
             show.player.send_signal(signal.SIGCONT)
             show.player.wait(4)  # After 5 s it would be cut off, with its recording unsynced.
@@ -283,10 +279,7 @@ def a_crowd_that_keeps_vanishing_is_folded():
         show.check_ending(0)
 
 
-# The players inherit these, even if the tests were started in the background.
-signal.signal(signal.SIGINT, signal.SIG_DFL)
-signal.signal(signal.SIGTSTP, signal.SIG_DFL)
-
+reset_signals()
 a_pipeline_takes_turns_and_ends_with_the_shell()
 a_loop_of_brief_commands_is_heard_through_its_shell()
 memory_and_stops_are_heard()
@@ -295,7 +288,7 @@ a_second_ctrl_c_waits_for_the_endings()
 other_fatal_signals_end_the_notes()
 signals_that_were_ignored_at_the_start_stay_ignored()
 a_signal_ends_it_even_if_the_synthesizer_has_stopped_reading()
-a_suspended_player_comes_back_on_the_beat()
+a_player_comes_back_on_the_beat_after_sigstop()
 ctrl_z_ends_the_notes_of_a_performance_and_of_its_replay()
 ctrl_z_stops_a_replay_that_is_waiting_for_its_recording()
 killing_a_suspended_job_ends_it_promptly()

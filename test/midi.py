@@ -1,15 +1,12 @@
 #!/usr/bin/env python3
 """Tries the built program's MIDI, $PROGRAM, with a real terminal, a named pipe and a long take."""
-import contextlib
-import json
 import os
 import pty
 import resource
 import signal
 import subprocess
-import time
 
-PROGRAM = os.environ["PROGRAM"]
+from helpers import PROGRAM, reset_signals, wait_for, write_busy_take
 
 
 def contents(path):
@@ -17,14 +14,9 @@ def contents(path):
         return file.read()
 
 
-def wait_for(what, condition):
-    deadline = time.monotonic() + 30
-    while True:
-        with contextlib.suppress(FileNotFoundError):
-            if found := condition():
-                return found
-        assert time.monotonic() < deadline, f"timed out waiting for {what}"
-        time.sleep(0.05)
+def wait_for_status(what, path):
+    """Returns the exit status that the shell is to write to a new file."""
+    return int(wait_for(what, lambda: os.path.exists(path) and contents(path)))
 
 
 def check_every_key_released(raw):
@@ -63,15 +55,15 @@ def a_synthesizer_on_a_named_pipe_hears_the_endings_at_ctrl_z():
         os.execlp("env", "env", "HISTFILE=", "bash", "--norc", "-i")
     try:
         os.write(terminal, b'"$PROGRAM" play $$ refused --output midi; echo $? > status\n')
-        assert wait_for("the refusal", lambda: contents("status")) == b"2\n"
+        assert wait_for_status("the refusal", "status") == 2
         assert not os.path.exists("refused")
 
         os.write(terminal, b"for i in 1 2 3 4 5 6; do sleep 100 & done\n"
                            b"mkfifo notes; cat < notes > heard &\n"
                            b'"$PROGRAM" play $$ live --output midi --channels 1 > notes\n')
-        wait_for("some notes", lambda: len(contents("heard")) > 60)
+        wait_for("some notes", lambda: os.path.exists("heard") and len(contents("heard")) > 60)
         os.write(terminal, b"\x1a" b"echo $? > stopped\n")
-        assert int(wait_for("it to stop", lambda: contents("stopped"))) == 128 + signal.SIGSTOP
+        assert wait_for_status("it to stop", "stopped") == 128 + signal.SIGSTOP
         wait_for("the endings", lambda: contents("heard") == replayed("live"))
         so_far = contents("heard")
         check_every_key_released(so_far)
@@ -79,7 +71,7 @@ def a_synthesizer_on_a_named_pipe_hears_the_endings_at_ctrl_z():
         os.write(terminal, b"fg\n")
         wait_for("more notes", lambda: len(contents("heard")) > len(so_far) + 60)
         os.write(terminal, b"\x03" b"echo $? > ended\n")
-        assert int(wait_for("it to end", lambda: contents("ended"))) == 128 + signal.SIGINT
+        assert wait_for_status("it to end", "ended") == 128 + signal.SIGINT
         wait_for("the last endings", lambda: contents("heard") == replayed("live"))
         check_every_key_released(contents("heard"))
         assert exported("live") == contents("heard")
@@ -89,18 +81,8 @@ def a_synthesizer_on_a_named_pipe_hears_the_endings_at_ctrl_z():
         os.waitpid(shell, 0)
 
 
-def write_an_hour_of_busy_voices(path):
-    with open(path, "w") as take:
-        settings = {"tempo": 120, "key": "c", "scale": "major", "voices": 16}
-        print(json.dumps({"version": 3, "settings": settings}), file=take)
-        for step in range(8 * 3600):
-            processes = [{"pid": pid, "started": 1, "parent": 0, "name": "yes", "cpu_ms": 125 * step,
-                          "memory_kib": 1000} for pid in range(1, 17)]
-            print(json.dumps({"step": step, "processes": processes}), file=take)
-
-
 def a_long_take_is_exported_whole_or_not_at_all():
-    write_an_hour_of_busy_voices("long")
+    write_busy_take("long", version=3, tempo=120, voices=16, minutes=60)
     raw = replayed("long")
     check_every_key_released(raw)
     assert exported("long") == raw
@@ -125,9 +107,6 @@ def a_long_take_is_exported_whole_or_not_at_all():
     assert exporter.wait(30) == -signal.SIGINT and not os.listdir("empty")
 
 
-# The players inherit these, even if the tests were started in the background.
-for inherited in (signal.SIGINT, signal.SIGTSTP, signal.SIGHUP):
-    signal.signal(inherited, signal.SIG_DFL)
-
+reset_signals()
 a_synthesizer_on_a_named_pipe_hears_the_endings_at_ctrl_z()
 a_long_take_is_exported_whole_or_not_at_all()
