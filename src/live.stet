@@ -6,8 +6,9 @@ import ./lookout
 import ./music { Settings }
 import ./printer { Output }
 import ./procfs { Sampler }
-import ./readings { Reading }
+import ./readings { Reading, Tree }
 import ./recording { Header }
+import ./signals
 import ./stage { Stage }
 import ./suspension
 import ./versions
@@ -35,36 +36,41 @@ fn record(sampler: Sampler, file: io.File, path: Path, settings: Settings, outpu
     last Stage.wait_for(_, awaited) returned _ and awaited == saved.step
   }
 
-  // Each sample is taken ahead of its step, so that the time it takes doesn't delay the notes.
-  var sample = lookout.sample(sampler)
-  stage.perform(settings, versions.latest, :in_time, output, (edit on_stage) => {
-    while sample.take() is some(processes) {
-      step = on_stage.upcoming_step()
-      on_stage.wait_for(step)
-      if not on_stage.has_missed(step) {
-        pause_count = on_stage.pause_count
-        reading = Reading { step, follows_pause: pause_count > 0, processes }
-        line_start = on_stage.attend(() => save(file, reading))
-        if on_stage.pause_count == pause_count {
-          // The disk may have stalled, and what's been saved has to be played, even after a signal.
-          tasks.uncanceled(forever, () => on_stage.wait_if_missed(step))
-          on_stage.play(reading)
-        } else {
-          // Ctrl-Z came while the disk was stalled, so this reading is from before the pause.
-          change_file(() => file.resize(line_start))
-        }
-      }
-
-      sample = on_stage.attend(() => lookout.sample(sampler))
-    }
+  first = lookout.sample(sampler)
+  signals.allowing_interruption(() => {
+    stage.perform(settings, versions.latest, :in_time, output, (edit on_stage) => {
+      play_samples(edit on_stage, first, sampler, file)
+    })
   }) catch e {
-    if e is not (stage.Interrupted(_) | io.Error(io.Error { reason: :canceled, .. })) {
-      sync(file, path) catch _ {}  // The first failure is the one to report.
-      fail e
-    }
+    sync(file, path) catch _ {}  // The first failure is the one to report.
+    fail e
   }
 
   sync(file, path)
+}
+
+// Each sample is taken ahead of its step, so that the time it takes doesn't delay the notes.
+fn play_samples(edit on_stage: Stage, take first: Tree?, sampler: Sampler, file: io.File) {
+  var sample = first
+  while sample.take() is some(processes) {
+    step = on_stage.upcoming_step()
+    on_stage.wait_for(step)
+    if not on_stage.has_missed(step) {
+      pause_count = on_stage.pause_count
+      reading = Reading { step, follows_pause: pause_count > 0, processes }
+      line_start = on_stage.attend(() => save(file, reading))
+      if on_stage.pause_count == pause_count {
+        // The disk may have stalled, and what's been saved has to be played, even after a signal.
+        tasks.uncanceled(forever, () => on_stage.wait_if_missed(step))
+        on_stage.play(reading)
+      } else {
+        // Ctrl-Z came while the disk was stalled, so this reading is from before the pause.
+        change_file(() => file.resize(line_start))
+      }
+    }
+
+    sample = on_stage.attend(() => lookout.sample(sampler))
+  }
 }
 
 // This waits for the end, since a sync for each reading would make the music stutter.
@@ -87,7 +93,7 @@ const write_grace = 1s
 // Returns where in the file the line starts.
 fn add_line(file: io.File, line: Str) -> Size {
   end = cores.without_blocking(() => file.size()) catch cores.Interrupted(_) {
-    fail stage.Interrupted {}
+    fail signals.Interrupted {}
   }
 
   change_file(() => {
@@ -105,7 +111,7 @@ fn change_file(change: concurrent fn() fails io.Error) {
     // That change may or may not land. Making the same one again settles it.
     tasks.uncanceled(write_grace, () => cores.without_blocking(change)) catch cores.Interrupted(_) {
       io.print_error("treeplay: the disk has stalled, so the recording may not end as was played")
-      fail stage.Interrupted {}
+      fail signals.Interrupted {}
     }
   }
 }

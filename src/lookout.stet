@@ -8,7 +8,7 @@ import io
 import tasks
 import ./procfs { Sampler }
 import ./readings { Tree }
-import ./stage
+import ./signals
 
 type Outcome = taken(Tree?) | unreadable(io.Error) | malformed(error.Error)
 
@@ -34,7 +34,7 @@ pub fn with_thread<E: Copy>(body: concurrent fn() fails E) {
 pub fn sample(sampler: Sampler) -> Tree? {
   // The performers' own processes may have used up all the threads that they're allowed.
   if not Threads.start(sampler) { return sampler.sample() }
-  :ok(outcome) = filled.wait_for_item(() => Latest.empty()) else fail stage.Interrupted {}
+  :ok(outcome) = filled.wait_for_item(() => Latest.empty()) else fail signals.Interrupted {}
   match outcome {
     :taken(processes) => processes
     :unreadable(e) => fail e

@@ -20,7 +20,6 @@ import ./printer { Format, Output }
 import ./procfs
 import ./replay
 import ./signals
-import ./stage
 
 // The only file that's ever changed is one that this run created under a name that was free.
 claim never uses files except [
@@ -119,9 +118,8 @@ fn run(command: Command) {
 }
 
 fn run_and_report(command: Command) -> u8 {
-  run(command) catch failure {
+  signals.allowing_interruption(() => run(command)) catch failure {
     return match failure {
-      stage.Interrupted(_) | io.Error(io.Error { reason: :canceled, .. }) => 0
       cli.Error(e) => cli.report(e)
       io.Error(e) => io.report(1, "treeplay: {e}")
       error.Error(e) => io.report(1, "treeplay: {e}")

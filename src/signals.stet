@@ -1,7 +1,11 @@
 // Turns each signal that would end the program into a request to finish, so that the notes can end.
+import io
 import sockets
 import tasks
 import unix { SignalKind }
+
+// A fatal signal has cut a wait short. A call of `io` fails with `:canceled` instead.
+pub data Interrupted {}
 
 const not_fatal: List<SignalKind> = [:chld, :cont, :tstp, :winch]
 const ignorable: List<SignalKind> = [:int, :quit, :hup, :term, :xcpu]
@@ -16,6 +20,16 @@ pub fn until_fatal(work: fn() -> u8) -> u8 {
       if queue.next() is some(signal) { Signals.exit_with_signal(signal) }
     })
   })
+}
+
+// Runs `work`, and doesn't count it as a failure if a fatal signal cuts it short.
+pub fn allowing_interruption<E>(work: fn() fails E | Interrupted | io.Error) {
+  work() catch failure {
+    match failure {
+      Interrupted(_) | io.Error(io.Error { reason: :canceled, .. }) => {}
+      else => fail failure
+    }
+  }
 }
 
 fn fatal_signals() -> List<SignalKind> {

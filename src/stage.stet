@@ -8,13 +8,11 @@ import ./midi { after_receiving }
 import ./music { Settings, Step }
 import ./printer { Output, Printer }
 import ./readings { Reading, ReadingStep }
+import ./signals { Interrupted }
 import ./suspension
 import ./versions { Version }
 
 pub type Pace = in_time | at_once
-
-// The performance was told to end, by a signal.
-pub data Interrupted {}
 
 pub type Stage {
   band: Band,
