@@ -9,11 +9,11 @@ import ./procfs { Sampler }
 import ./readings { Reading, Tree }
 import ./recording { Header }
 import ./signals
-import ./stage { Stage }
+import ./stage { Attended, Stage }
 import ./suspension
 import ./versions
 
-// Plays until the shell exits or a signal arrives.
+// Plays until the shell exits or a fatal signal arrives.
 pub fn play(shell_pid: Int, path: Path, settings: Settings, output: Output) {
   sampler = Sampler.new(shell_pid)
   file = io.create_new(path, none)
@@ -27,6 +27,7 @@ pub fn play(shell_pid: Int, path: Path, settings: Settings, output: Output) {
   )
 }
 
+// Performs, and syncs the recording however that ends.
 fn record(sampler: Sampler, file: io.File, path: Path, settings: Settings, output: Output) {
   // Nothing is played that a replay won't have.
   claim before Stage.play(_, played) { save(reading: played) returned _ }
@@ -56,21 +57,28 @@ fn play_samples(edit on_stage: Stage, take first: Tree?, sampler: Sampler, file:
     step = on_stage.upcoming_step()
     on_stage.wait_for(step)
     if not on_stage.has_missed(step) {
-      pause_count = on_stage.pause_count
-      reading = Reading { step, follows_pause: pause_count > 0, processes }
-      line_start = on_stage.attend(() => save(file, reading))
-      if on_stage.pause_count == pause_count {
-        // The disk may have stalled, and what's been saved has to be played, even after a signal.
-        tasks.uncanceled(forever, () => on_stage.wait_if_missed(step))
-        on_stage.play(reading)
-      } else {
-        // Ctrl-Z came while the disk was stalled, so this reading is from before the pause.
-        change_file(() => file.resize(line_start))
-      }
+      reading = Reading { step, follows_pause: on_stage.has_paused, processes }
+      save_and_play(edit on_stage, file, reading)
     }
 
-    sample = on_stage.attend(() => lookout.sample(sampler))
+    sample = on_stage.attend(() => lookout.sample(sampler)).value
   }
+}
+
+fn save_and_play(edit on_stage: Stage, file: io.File, reading: Reading) {
+  require reading.step >= on_stage.next_step()
+
+  Attended { value: line_start, saw_pause } = on_stage.attend(() => save(file, reading))
+  if saw_pause {
+    // Ctrl-Z came while the disk was stalled. The reading is from before that pause, and it's too
+    // late to play it, so its line is taken back.
+    change_file(() => file.resize(line_start))
+    return
+  }
+
+  // The disk may have stalled, and what's been saved has to be played, even after a fatal signal.
+  tasks.uncanceled(forever, () => on_stage.wait_if_missed(reading.step))
+  on_stage.play(reading)
 }
 
 // This waits for the end, since a sync for each reading would make the music stutter.
@@ -87,7 +95,7 @@ fn save(file: io.File, reading: Reading) -> Size {
   add_line(file, recording.encode_reading(reading))
 }
 
-// How long a write may hold up the notes' endings, after a signal.
+// How long a write may hold up the notes' endings, after a fatal signal.
 const write_grace = 1s
 
 // Returns where in the file the line starts.

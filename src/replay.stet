@@ -54,7 +54,7 @@ fn play_readings(edit tape: Tape, pace: Pace, output: Output) {
   stage.perform(settings, version, pace, output, (edit on_stage) => {
     loop {
       earliest = on_stage.next_step()
-      reading = on_stage.attend(() => tape.next_reading(earliest)) else break
+      reading = on_stage.attend(() => tape.next_reading(earliest)).value else break
       if reading.follows_pause {
         on_stage.wait_or_postpone(on_stage.next_step())
         on_stage.pause(on_stage.next_step())

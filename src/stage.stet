@@ -19,10 +19,16 @@ pub type Stage {
   printer: Printer,
   pace: Pace,
   began: MonotonicTime,
-  pub readonly pause_count: Size = 0,  // since the last reading was played
-  failure: io.Error? = none,           // on its way from the task that `attend` starts
+  pub readonly has_paused: Bool = false,  // since the last reading was played
+  meanwhile: Meanwhile = Meanwhile {},
 }
   claim @printer.has_followed(@band.keys.score)
+
+// What came of Ctrl-Z during `Stage.attend`, on its way back from the task that watched for it.
+type Meanwhile { saw_pause: Bool = false, failure: io.Error? = none }
+
+// What the work in `Stage.attend` returned, and whether a pause came while it ran.
+pub data Attended<R> { value: R, saw_pause: Bool }
 
 // Runs a performance, and then ends the notes that are still sounding, even if `show` failed.
 pub fn perform<E>(
@@ -82,36 +88,48 @@ pub fn Stage.upcoming_step(self) -> ReadingStep {
   if step == @next_step() { step } else { step + step % 2 }
 }
 
-// Waits for a step, and meanwhile stops at Ctrl-Z.
+// Waits for a step, and meanwhile suspends at Ctrl-Z.
 pub fn Stage.wait_for(edit self, step: Step) {
   claim @next_step() == old @next_step()
 
   while @pace is :in_time and suspension.is_asked_within(max(@time_until(step), 0s)) {
     ahead = @step_ahead()
     if ahead > step { break }  // It's left for the next wait.
-    @suspend(ahead)
+    _ = @suspend(ahead)
   }
 
   @sleep_until(step)
 }
 
-// Runs `work`, which may stall, and meanwhile stops at Ctrl-Z.
-pub fn Stage.attend<R: Owned, E>(edit self, work: fn() -> R fails E | io.Error) -> R {
+// Runs `work`, which may stall, and meanwhile suspends at Ctrl-Z.
+pub fn Stage.attend<R: Owned, E>(edit self, work: fn() -> R fails E | io.Error) -> Attended<R> {
   claim @next_step() == old @next_step()
 
-  if @pace is :at_once { return work() }
-  outcome = tasks.cancel_when_with(edit self, work, (edit stage) => {
-    while suspension.is_asked_within(forever) {
-      stage.suspend(stage.next_step()) catch e { stage.failure = e }
-    }
-  })
-
-  if @failure.take() is some(e) { fail e }
-  outcome
+  if @pace is :at_once { return Attended { value: work(), saw_pause: false } }
+  value = tasks.cancel_when_with(edit self, work, (edit stage) => stage.watch_for_ctrl_z())
+  Meanwhile { saw_pause, failure } = replace(edit @meanwhile, Meanwhile {})
+  if failure is some(e) { fail e }
+  Attended { value, saw_pause }
 }
 
-// Ends the notes at the next sixteenth note, and stops until the program is continued.
-fn Stage.suspend(edit self, step: Step) {
+// Suspends at each Ctrl-Z, until its task is canceled.
+fn Stage.watch_for_ctrl_z(edit self) {
+  claim @next_step() == old @next_step()
+
+  while suspension.is_asked_within(forever) {
+    did_pause = @suspend(@next_step()) catch e {
+      @meanwhile.failure = e
+      continue
+    }
+
+    if did_pause { @meanwhile.saw_pause = true }
+  }
+}
+
+// Pauses at the next sixteenth note, with endings that show `step`, and then stops until the
+// program is continued. Returns false if the request was taken back first, so that there was no
+// pause.
+fn Stage.suspend(edit self, step: Step) -> Bool {
   require step >= @next_step()
   claim before suspension.stop_if_asked(_) { Stage.pause returned _ }
 
@@ -120,16 +138,17 @@ fn Stage.suspend(edit self, step: Step) {
   step_length = 1m / (@band.keys.settings.tempo * music.steps_per_beat)
   while wait > step_length { wait -= step_length }
 
-  if tasks.sleep(max(wait, 0s)) is :woke and suspension.is_asked() {
-    @pause(step)
-    suspension.stop_if_asked(@band.keys)
-  }
+  if tasks.sleep(max(wait, 0s)) is not :woke or not suspension.is_asked() { return false }
+  @pause(step)
+  suspension.stop_if_asked(@band.keys)
+  true
 }
 
 pub spec fn Stage.has_released_every_key(self) -> Bool {
   every channel: Int, pitch: Int { after_receiving(@printer.mixer.sent, channel, pitch) == :up }
 }
 
+// Ends every note, for Ctrl-Z or for a pause that was recorded. It doesn't stop the program.
 pub fn Stage.pause(edit self, step: Step) {
   require step >= @next_step()
   claim @next_step() == old @next_step()
@@ -140,7 +159,7 @@ pub fn Stage.pause(edit self, step: Step) {
   }
 
   events = @band.pause(step)
-  @pause_count += 1
+  @has_paused = true
   @printer.print(events)
 }
 
@@ -183,7 +202,7 @@ pub fn Stage.play(edit self, reading: Reading) {
   claim after Band.play returned played { Printer.print(events: played) called }
 
   events = @band.play(reading)
-  @pause_count = 0
+  @has_paused = false
   @printer.print(events)
 }
 
@@ -200,5 +219,5 @@ fn Stage.close(edit self) {
   }) catch Interrupted(_) {}  // The notes have to end, however that wait does.
 
   @printer.print(@band.finish())
-  suspension.stop_if_asked(@band.keys)
+  suspension.stop_if_asked(@band.keys)  // A Ctrl-Z may have come too late for a pause.
 }
