@@ -1,5 +1,7 @@
 // Prints a band's events for the synthesizer, when they're due. A live performance and a replay
 // both go through here.
+//
+// For how Ctrl-Z works, and what "pause", "stop" and "suspend" mean, see suspension.stet.
 import io
 import tasks
 import ./band { Band }
