@@ -1,5 +1,4 @@
 import ./phrases { theme }
-import ./readings { Process }
 import ./samples { Few, Sighting, c_major, descendants_of, process, reading }
 
 fn Family.phrases(self) -> List<Phrase> { @members.map(member => member.phrase) }
