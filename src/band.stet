@@ -112,10 +112,13 @@ pub fn Band.play(edit self, reading: Reading) -> List<Event> uses nothing {
   @family.update(@keys.settings, reading)
   leaders = seating.choose_leaders(processes, @leaders, @version)
   ensemble = @gather(processes, leaders)
-  @duets = @duets.next(
-    ensemble.map(voice => voice?.pipes else Pipes {}),
-    is_fresh: ensemble.map(voice => voice?.is_new == true or not versions.keeps_turns(@version)),
-  )
+  pipes = ensemble.map(voice => voice?.pipes else Pipes {})
+  @duets = if versions.keeps_turns(@version) {
+    @duets.next(pipes, is_new: ensemble.map(voice => voice?.is_new == true))
+  } else {
+    Duets.afresh(pipes)
+  }
+
   cues = cues_at(reading.step, ensemble, @duets)
   @leaders = leaders.map(leader => leader.map(at => processes[at].identity()))
   @next_step = reading.step + 1

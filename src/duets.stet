@@ -47,38 +47,46 @@ pub spec fn Duets.keeps_bars(self, earlier: Duets, a: Size, b: Size) -> Bool {
       or @parts[a]?.has_even_bars == earlier.parts[a]?.has_even_bars)
 }
 
-// Returns the duets at the next reading. A voice that `is_fresh` has no bars to keep.
-pub fn Duets.next(self, take pipes: List<Pipes>, is_fresh: [Bool]) -> Duets {
-  require pipes.size == @parts.size and is_fresh.size == @parts.size
+// Returns the duets at a reading, as if there had been none before it.
+pub fn Duets.afresh(take pipes: List<Pipes>) -> Duets {
+  claim identical(result.pipes, pipes)
+
+  Duets { parts: cast(pipes, List<Part?>.filled(pipes.size, none)), pipes }
+}
+
+// Returns the duets at the next reading. A voice that `is_new` has just changed its leader, and so
+// has no bars to keep.
+pub fn Duets.next(self, take pipes: List<Pipes>, is_new: [Bool]) -> Duets {
+  require pipes.size == @parts.size and is_new.size == @parts.size
   claim identical(result.pipes, pipes)
   claim every a in 0..pipes.size {
-    every b in 0..pipes.size { is_fresh[a] or is_fresh[b] or result.keeps_bars(self, a, b) }
+    every b in 0..pipes.size { is_new[a] or is_new[b] or result.keeps_bars(self, a, b) }
   }
 
-  kept = List.filled_by(pipes.size, voice => @kept_part(pipes, is_fresh, voice))
+  kept = List.filled_by(pipes.size, voice => @kept_part(pipes, is_new, voice))
   Duets { parts: cast(pipes, kept), pipes }
 }
 
-fn Duets.are_kept(self, pipes: [Pipes], is_fresh: [Bool], a: Size, b: Size) -> Bool {
-  require max(a, b) < @parts.size and pipes.size == @parts.size and is_fresh.size == @parts.size
+fn Duets.are_kept(self, pipes: [Pipes], is_new: [Bool], a: Size, b: Size) -> Bool {
+  require max(a, b) < @parts.size and pipes.size == @parts.size and is_new.size == @parts.size
 
-  not (is_fresh[a] or is_fresh[b]) and @take_turns(a, b) and are_joined(pipes[a], pipes[b])
+  not (is_new[a] or is_new[b]) and @take_turns(a, b) and are_joined(pipes[a], pipes[b])
 }
 
 // A voice answers one that it's kept with: its last partner if it can, and else the lowest.
-fn Duets.kept_part(self, pipes: [Pipes], is_fresh: [Bool], voice: Size) -> Part? {
-  require voice < @parts.size and pipes.size == @parts.size and is_fresh.size == @parts.size
+fn Duets.kept_part(self, pipes: [Pipes], is_new: [Bool], voice: Size) -> Part? {
+  require voice < @parts.size and pipes.size == @parts.size and is_new.size == @parts.size
   claim match result {
     some(part) => part.partner < pipes.size
-      and @are_kept(pipes, is_fresh, voice, part.partner)
+      and @are_kept(pipes, is_new, voice, part.partner)
       and @parts[voice]?.has_even_bars == part.has_even_bars
-    none => every other in 0..pipes.size { not @are_kept(pipes, is_fresh, voice, other) }
+    none => every other in 0..pipes.size { not @are_kept(pipes, is_new, voice, other) }
   }
 
   last = try @parts[voice]
-  if @are_kept(pipes, is_fresh, voice, last.partner) { return last }
+  if @are_kept(pipes, is_new, voice, last.partner) { return last }
   for partner in 0..pipes.size {
-    if @are_kept(pipes, is_fresh, voice, partner) { return Part { ..last, partner } }
+    if @are_kept(pipes, is_new, voice, partner) { return Part { ..last, partner } }
   }
 
   none

@@ -6,7 +6,9 @@ fn even(partner: Size) -> Part? { Part { partner, has_even_bars: true } }
 fn odd(partner: Size) -> Part? { Part { partner, has_even_bars: false } }
 
 fn afresh(voices: [Pipes]) -> List<Part?> {
-  Duets.new(voices.size).next(voices, List.filled(voices.size, true)).parts
+  parts = Duets.afresh(voices).parts
+  expect parts == Duets.new(voices.size).next(voices, List.filled(voices.size, true)).parts
+  parts
 }
 
 test "a pipeline alternates, whatever the order of its voices" {
@@ -74,19 +76,19 @@ test "as pipes and leaders change, just the pairs that stay joined keep their pa
   numbers = List.filled_by(6, at => Size(at))
   for (ends, replaced) in moments {
     voices = ends.map(((input, output)) => stage([input else 8], [output else 9]))
-    is_fresh = numbers.map(voice => voice == replaced % 12)
+    is_new = numbers.map(voice => voice == replaced % 12)
     neighbors =
       numbers.map(a => numbers.filter(b => feeds(ends[a], ends[b]) or feeds(ends[b], ends[a])))
     var kept = List<Part?>.filled(6, none)
     for a in numbers {
       partners =
-        neighbors[a].filter(b => turn_takers.has((a, b)) and not is_fresh[a] and not is_fresh[b])
+        neighbors[a].filter(b => turn_takers.has((a, b)) and not is_new[a] and not is_new[b])
       lowest = partners.min() else continue
       last = duets.parts[a] else panic("it took turns")
       kept[a] = if partners.has(last.partner) { last } else { Part { ..last, partner: lowest } }
     }
 
-    duets = duets.next(voices, is_fresh)
+    duets = duets.next(voices, is_new)
     expect duets.parts == cast(voices, kept)
     turn_takers.clear()
     for a in numbers {
