@@ -92,8 +92,7 @@ pub fn choose_leaders(processes: Tree, earlier: [Identity?], version: Version) -
   leaders
 }
 
-// Of the running processes that have no voice, returns the one that's fewest generations from the
-// shell, then the one that started first, then the first in the reading.
+// Returns the running process with no voice that's to have the next free one.
 fn next_in_line(processes: Tree, leaders: [Size?], version: Version) -> Size? {
   claim if result is some(at) {
     at < processes.size and not (processes[at].is_stopped or leaders.has(at))
@@ -105,6 +104,25 @@ fn next_in_line(processes: Tree, leaders: [Size?], version: Version) -> Size? {
       or (result is some(next) and (version < 4 or not outranks(processes, at, next)))
   }
 
+  if versions.seats_by_rank(version) {
+    first_in_rank(processes, leaders)
+  } else {
+    first_in_reading(processes, leaders)
+  }
+}
+
+// The rule until version 4.
+fn first_in_reading(processes: Tree, leaders: [Size?]) -> Size? {
+  for at, process in processes {
+    if not (process.is_stopped or leaders.has(at)) { return at }
+  }
+
+  none
+}
+
+// Today's rule: the one that's fewest generations from the shell, then the one that started first,
+// then the first in the reading.
+fn first_in_rank(processes: Tree, leaders: [Size?]) -> Size? {
   depths = generations(processes)
   var best: Size? = none
   for at, process in processes {
@@ -115,7 +133,6 @@ fn next_in_line(processes: Tree, leaders: [Size?], version: Version) -> Size? {
     }
 
     if process.is_stopped or leaders.has(at) { continue }
-    if not versions.seats_by_rank(version) { return at }
     if best is some(other)
         and (depths[other], processes[other].started) <= (depths[at], process.started) {
       continue
