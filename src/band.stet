@@ -27,7 +27,8 @@ pub type Band {
     if ringing(@keys.score, voice)?.starts is some(note) { leader == note.player }
   }
 
-  // No note rings for more than a beat, however far apart the readings are.
+  // No note rings for more than a beat, however far apart the readings are. For why claims have
+  // bare version numbers, see versions.stet.
   claim @version == 1 or are_brief_until(@keys.score, @next_step)
 
 pub fn Band.new(settings: Settings, version: Version = versions.latest) -> Band {

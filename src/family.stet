@@ -31,7 +31,8 @@ pub fn Family.new(version: Version) -> Family {
 }
 
 // Whether `now` is the twin that it was before, unless it's new or has been renamed or adopted.
-// Until version 3 it has the same phrase too.
+// Until version 3 it has the same phrase too. For why claims have bare version numbers, see
+// versions.stet.
 spec fn Family.repeats(self, now: Member) -> Bool {
   @members.all(member => member.identity != now.identity)
     or @members.any(

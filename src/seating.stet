@@ -64,6 +64,8 @@ pub fn choose_leaders(processes: Tree, earlier: [Identity?], version: Version) -
   }
 
   claim is_one_voice_each(result)
+
+  // For why claims have bare version numbers, see versions.stet.
   claim version < 4 or is_fair(processes, earlier, result)
 
   // Nobody is folded while there's a voice to spare.

@@ -1,5 +1,9 @@
 // A recording has to keep the score that was performed. So a change to how readings sound needs a
 // new version, and a recording is always played by the rules of the version that made it.
+//
+// Code asks the functions below. Claims don't, and compare the version with a bare number instead.
+// That's on purpose: if a claim asked the same function, a wrong number here would change the code
+// and excuse it from the claim at once, and the proof would still pass.
 
 pub const latest = 4
 pub type Version = Int where 1 <= it <= latest, "isn't one that this program can play"
