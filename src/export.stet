@@ -1,10 +1,8 @@
 // Saves a recording's messages as a MIDI file.
 import io
 import ./band { Band }
-import ./channels { Channels }
-import ./midi { Mixer, after_receiving }
+import ./midi { Instrument, Mixer, after_receiving }
 import ./midi_file { Track }
-import ./pitch_range { PitchRange }
 import ./replay { Damaged, Tape }
 
 // A performance that's played into a track.
@@ -13,14 +11,14 @@ type Session { band: Band, mixer: Mixer, track: Track }
 
 // If a line after the first is damaged or can't be read, this saves what came before it and then
 // fails.
-pub fn export(path: Path, out: Path, chosen: Channels, range: PitchRange) {
+pub fn export(path: Path, out: Path, instrument: Instrument) {
   // This only spares the user a long read. It's the save that never overwrites.
   if io.exists(out) { fail io.error(out, :exists) }
 
   var tape = Tape.open(path)
   var session = Session {
     band: Band.new(tape.header.settings, tape.header.version),
-    mixer: Mixer.new(chosen, range),
+    mixer: Mixer.new(instrument),
     track: Track.new(tape.header.settings.tempo),
   }
 

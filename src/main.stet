@@ -13,6 +13,7 @@ import io
 import ./channels { Channels }
 import ./export
 import ./live
+import ./midi { Instrument }
 import ./midi_file
 import ./music { Key, Scale, Settings, Tempo, VoiceCount }
 import ./pitch_range { PitchRange }
@@ -20,6 +21,7 @@ import ./printer { Format, Output }
 import ./procfs
 import ./replay
 import ./signals
+import ./stage { Pace }
 
 // The only file that's ever changed is one that this run created under a name that was free.
 claim never uses files except [
@@ -34,57 +36,54 @@ claim never uses files except [
 
 // Turns a shell's family of processes into notes for a synthesizer.
 type Command =
-  | play(pid: Pid, file: cli.File, Play)           // play the shell PID, and record to a new FILE
-  | replay(file: cli.File, Replay)                 // play a recording again
-  | export(file: cli.File, out: cli.File, Export)  // save a recording as a new MIDI file
+  // play the shell PID, and record to a new FILE
+  | play(pid: Pid, file: cli.File, PlayOptions, OutputOptions, MidiOptions)
+  // play a recording again
+  | replay(file: cli.File, ReplayOptions, OutputOptions, MidiOptions)
+  // save a recording as a new MIDI file
+  | export(file: cli.File, out: cli.File, MidiOptions)
 
 type Pid = Int where it >= 1
 
-data Play {
+data PlayOptions {
   tempo: Tempo = 120,                // beats a minute
   key: Key = :c,                     // the scale's first note
   scale: Scale = :minor_pentatonic,  // the notes to play
   voices: VoiceCount = 8,            // the most that can sound at once, counting the shell
-  output: Format = :text,            // the score's lines, raw MIDI, or MIDI in hex
-  channels: Channels?,               // the voices' MIDI channels, as in 3,16 (default: all but 10)
-  range: PitchRange?,                // the instrument's lowest and highest pitches (default: 0-127)
 }
 
-data Replay {
-  fast: Bool,              // print the whole score without waiting
+data ReplayOptions {
+  fast: Bool,  // print the whole score without waiting
+}
+
+data OutputOptions {
   output: Format = :text,  // the score's lines, raw MIDI, or MIDI in hex
-  channels: Channels?,     // the voices' MIDI channels, as in 3,16 (default: all but 10)
-  range: PitchRange?,      // the instrument's lowest and highest pitches (default: 0-127)
 }
 
-data Export {
+data MidiOptions {
   channels: Channels?,  // the voices' MIDI channels, as in 3,16 (default: all but 10)
   range: PitchRange?,   // the instrument's lowest and highest pitches (default: 0-127)
 }
 
 Command is cli.Cli
+PlayOptions is cli.Cli { tempo as "--tempo BPM", key as "--key", scale as "--scale" }
+ReplayOptions is cli.Cli
+OutputOptions is cli.Cli { output as "--output" }
+MidiOptions is cli.Cli { channels as "--channels LIST", range as "--range LOW-HIGH" }
 
-Play is cli.Cli {
-  tempo as "--tempo BPM",
-  key as "--key",
-  scale as "--scale",
-  output as "--output",
-  channels as "--channels LIST",
-  range as "--range LOW-HIGH"
+fn MidiOptions.instrument(self) -> Instrument {
+  Instrument {
+    channels: @channels else channels.all_but_drums,
+    range: @range else pitch_range.full,
+  }
 }
 
-Replay is cli.Cli {
-  output as "--output", channels as "--channels LIST", range as "--range LOW-HIGH"
-}
-
-Export is cli.Cli { channels as "--channels LIST", range as "--range LOW-HIGH" }
-
-fn choose_output(format: Format, chosen: Channels?, range: PitchRange?) -> Output {
-  if format is :text and chosen is not none {
+fn choose_output(format: Format, midi_options: MidiOptions) -> Output {
+  if format is :text and midi_options.channels is not none {
     fail cli.invalid("treeplay", "--channels needs --output midi or --output hex")
   }
 
-  if format is :text and range is not none {
+  if format is :text and midi_options.range is not none {
     fail cli.invalid("treeplay", "--range needs --output midi or --output hex")
   }
 
@@ -92,28 +91,22 @@ fn choose_output(format: Format, chosen: Channels?, range: PitchRange?) -> Outpu
     fail cli.invalid("treeplay", "--output midi can't go to a terminal, so redirect it")
   }
 
-  Output {
-    format,
-    channels: chosen else channels.all_but_drums,
-    range: range else pitch_range.full,
-  }
+  Output { format, instrument: midi_options.instrument() }
 }
 
 fn run(command: Command) {
   match command {
-    :play(pid, file, options) => {
-      Play { tempo, key, scale, voices, .. } = options
-      output = choose_output(options.output, options.channels, options.range)
-      live.play(pid, file.path(), Settings { tempo, key, scale, voices }, output)
+    :play(pid, file, options, OutputOptions { output }, midi_options) => {
+      PlayOptions { tempo, key, scale, voices } = options
+      settings = Settings { tempo, key, scale, voices }
+      live.play(pid, file.path(), settings, choose_output(output, midi_options))
     }
-    :replay(file, options) => {
-      output = choose_output(options.output, options.channels, options.range)
-      replay.replay(file.path(), if options.fast { :at_once } else { :in_time }, output)
+    :replay(file, options, OutputOptions { output }, midi_options) => {
+      pace: Pace = if options.fast { :at_once } else { :in_time }
+      replay.replay(file.path(), pace, choose_output(output, midi_options))
     }
-    :export(file, out, options) => {
-      chosen = options.channels else channels.all_but_drums
-      export.export(file.path(), out.path(), chosen, options.range else pitch_range.full)
-    }
+    :export(file, out, midi_options) =>
+      export.export(file.path(), out.path(), midi_options.instrument())
   }
 }
 

@@ -6,6 +6,9 @@ import ./keyboard { Event, Synthesizer, Velocity, after_hearing, as_heard }
 import ./music { Pitch, Step, max_voices }
 import ./pitch_range { PitchRange }
 
+// The channels and pitches that the receiver of the messages can play.
+pub data Instrument { channels: Channels, range: PitchRange }
+
 // A note-on, or a note-off if `velocity` is none.
 pub data Message { step: Step, channel: Channel, pitch: Pitch, velocity: Velocity? }
 
@@ -77,10 +80,16 @@ pub type Mixer {
   // The instrument is never sent a pitch that it can't play.
   claim every message in @sent { @range.has(message.pitch) }
 
-pub fn Mixer.new(take chosen: Channels, range: PitchRange) -> Mixer {
+pub fn Mixer.new(instrument: Instrument) -> Mixer {
+  range = instrument.range
   var fitted: [Pitch; 128] = [0; 128]
   for pitch in 0..128 { fitted[pitch] = range.fit(pitch) }
-  Mixer { channels: chosen, range, fitted, held: List<Event?>.filled(max_voices, none) }
+  Mixer {
+    channels: instrument.channels,
+    range,
+    fitted,
+    held: List<Event?>.filled(max_voices, none),
+  }
 }
 
 // Returns the messages for a score's next events. Notes that start together have to come in one

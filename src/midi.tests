@@ -15,8 +15,11 @@ fn mixed(list: Str, steps: [[Cue; 4]], range: Str = "0-127") -> List<Text> {
   for step, cues in steps { batches.push(keys.play(step, cues)) }
   batches.push(keys.finish(steps.size))
 
-  chosen = Channels.read(list) else panic("it isn't a list of channels")
-  var mixer = Mixer.new(chosen, PitchRange.read(range) else panic("it isn't a range"))
+  var mixer = Mixer.new(Instrument {
+    channels: Channels.read(list) else panic("it isn't a list of channels"),
+    range: PitchRange.read(range) else panic("it isn't a range"),
+  })
+
   batches.map(events => mixer.mix(events).map(message => codec.hex(message.bytes())).join(" "))
 }
 

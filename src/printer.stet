@@ -1,20 +1,14 @@
 // Prints a score's events, in the form that was asked for.
 import io
 import tasks
-import ./channels { Channels }
 import ./keyboard { Event, after_hearing }
-import ./midi { Message, Mixer }
+import ./midi { Instrument, Message, Mixer }
 import ./music { Settings, max_voices }
-import ./pitch_range { PitchRange }
 
 pub type Format = text | midi | hex
 
 // This isn't recorded, since a take may be replayed on other equipment.
-pub data Output {
-  format: Format = :text,
-  channels: Channels = channels.all_but_drums,
-  range: PitchRange = pitch_range.full,
-}
+pub data Output { format: Format, instrument: Instrument }
 
 pub type Printer { settings: Settings, format: Format, pub readonly mixer: Mixer }
 
@@ -24,7 +18,7 @@ pub spec fn Printer.has_followed(self, score: [Event]) -> Bool {
 }
 
 pub fn Printer.new(settings: Settings, output: Output) -> Printer {
-  Printer { settings, format: output.format, mixer: Mixer.new(output.channels, output.range) }
+  Printer { settings, format: output.format, mixer: Mixer.new(output.instrument) }
 }
 
 // A signal mustn't stop this, or the endings that have been handed over would be lost.

@@ -1,4 +1,7 @@
+import ./channels
+import ./midi { Instrument }
 import ./music { Tempo }
+import ./pitch_range
 import ./samples { c_major, process, reading }
 
 // How long a sample takes, in tenths of a step. A beat is 40.
@@ -11,9 +14,10 @@ test "slow samples leave every note on its step, and each idle, unpiped voice he
   later_samples: Tenths,
 ) {
   settings = Settings { ..c_major, tempo }
+  instrument = Instrument { channels: channels.all_but_drums, range: pitch_range.full }
   var stage = Stage {
     band: Band.new(settings),
-    printer: Printer.new(settings, Output {}),
+    printer: Printer.new(settings, Output { format: :text, instrument }),
     pace: :in_time,
     began: Clock.monotonic(),
   }
