@@ -3,7 +3,7 @@ import io
 import ./band { Band }
 import ./midi { Instrument, Mixer, after_receiving }
 import ./midi_file { Track }
-import ./replay { Damaged, Tape }
+import ./recording { Damaged, Tape }
 
 // A performance that's played into a track.
 type Session { band: Band, mixer: Mixer, track: Track }

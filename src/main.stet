@@ -19,6 +19,7 @@ import ./music { Key, Scale, Settings, Tempo, VoiceCount }
 import ./pitch_range { PitchRange }
 import ./printer { Format, Output }
 import ./procfs
+import ./recording
 import ./replay
 import ./signals
 import ./stage { Pace }
@@ -118,7 +119,7 @@ fn run_and_report(command: Command) -> u8 {
       error.Error(e) => io.report(1, "treeplay: {e}")
       midi_file.TooLong(e) => io.report(1, "treeplay: {e.problem}")
       procfs.NoSuchProcess(e) => io.report(1, "treeplay: no running process has the pid {e.pid}")
-      replay.Damaged(e) =>
+      recording.Damaged(e) =>
         io.report(1, "treeplay: line {e.line_number} of the recording: {e.problem}")
     }
   }
