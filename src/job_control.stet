@@ -4,9 +4,10 @@
 // orphaned unless a living member has a parent in another group of the same session.
 import cores
 import io
-import ./procfs
+import ./proc_files { labeled_number, labeled_word }
 
-data Member { parent: Int, group: Int, session: Int, has_exited: Bool }
+// What a process's status file says about its place in a job.
+data Status { parent: Int, group: Int, session: Int, has_exited: Bool }
 
 // A shell can exit at any time, so the answer doesn't keep. If /proc doesn't show, it's false.
 pub fn may_stop() -> Bool {
@@ -20,57 +21,50 @@ pub fn may_stop() -> Bool {
 }
 
 fn is_group_attended() -> Bool {
-  own = parse_member(io.read("/proc/self/status")) else return false
+  own = parse_status(io.read("/proc/self/status")) else return false
 
   // The shell is nearly always an ancestor, and a search of every process can take several steps.
   var ancestor = own
   while ancestor.group == own.group {
     if is_attended(ancestor) { return true }
-    ancestor = read_member(ancestor.parent) else break
+    ancestor = read_status(ancestor.parent) else break
   }
 
-  for name in io.list_names("/proc") {
-    pid = name.parse_digits(10) else continue
-    member = read_member(pid) else continue
-    if member.group == own.group and is_attended(member) { return true }
+  for pid in proc_files.pids() {
+    process = read_status(pid) else continue
+    if process.group == own.group and is_attended(process) { return true }
   }
 
   false
 }
 
-fn is_attended(member: Member) -> Bool {
-  if member.has_exited or is_machines_init(member.parent) { return false }
-  parent = read_member(member.parent) else return false
-  parent.group != member.group and parent.session == member.session
+fn is_attended(process: Status) -> Bool {
+  if process.has_exited or is_machines_init(process.parent) { return false }
+  parent = read_status(process.parent) else return false
+  parent.group != process.group and parent.session == process.session
 }
 
 // Linux counts a container's first process as a parent, but not the machine's. Only outside a
 // container can the kernel's threads be seen.
 fn is_machines_init(pid: Int) -> Bool {
-  pid == 1 and read_status(2) is some(status) and status.starts_with("Name:\tkthreadd\n")
+  pid == 1 and status_file(2) is some(file) and file.starts_with("Name:\tkthreadd\n")
 }
 
 // The stat file won't do, since a read of it waits for a process that's stuck in exec.
-fn read_status(pid: Int) -> List<u8>? {
-  procfs.unless_hidden("/proc/{pid}", () => io.read("/proc/{pid}/status"))
+fn status_file(pid: Int) -> List<u8>? {
+  proc_files.unless_hidden("/proc/{pid}", () => io.read("/proc/{pid}/status"))
 }
 
-fn read_member(pid: Int) -> Member? { parse_member(try read_status(pid)) }
-
-fn parse_member(status: [u8]) -> Member? {
-  state = try value(status, "State:")
-  threads = try number(status, "Threads:")
-  Member {
-    parent: try number(status, "PPid:"),
-    group: try number(status, "NSpgid:"),
-    session: try number(status, "NSsid:"),
-    has_exited: (state == "Z" or state == "X") and threads <= 1,
-  }
-}
-
-fn number(status: [u8], label: Str) -> Int? { (try value(status, label)).parse_digits(10) }
+fn read_status(pid: Int) -> Status? { parse_status(try status_file(pid)) }
 
 // An id has a value for each namespace that it's in. The first is the one that this /proc uses.
-fn value(status: [u8], label: Str) -> [u8]? {
-  (try status.split('\n').first_where(line => line.starts_with(label))).words().get(1)
+fn parse_status(file: [u8]) -> Status? {
+  state = try labeled_word(file, "State:")
+  threads = try labeled_number(file, "Threads:")
+  Status {
+    parent: try labeled_number(file, "PPid:"),
+    group: try labeled_number(file, "NSpgid:"),
+    session: try labeled_number(file, "NSsid:"),
+    has_exited: (state == "Z" or state == "X") and threads <= 1,
+  }
 }

@@ -3,6 +3,7 @@ import error
 import exec { Exec }
 import io
 import unix { Machine, SignalKind }
+import ./proc_files { labeled_number, unless_hidden }
 import ./readings { Identity, Process, Tree }
 
 pub data NoSuchProcess { pid: Int }
@@ -101,8 +102,7 @@ fn may_be_counted_twice(child: Found) -> Bool {
 
 fn all_processes(page_kib: u32) -> List<Found> {
   var found = List<Found>()
-  for name in io.list_names("/proc") {
-    pid = name.parse_digits(10) else continue
+  for pid in proc_files.pids() {
     if read_stat("/proc/{pid}", page_kib) is some(process) { found.push(process) }
   }
 
@@ -111,18 +111,6 @@ fn all_processes(page_kib: u32) -> List<Found> {
 
 fn read_stat(folder: Path, page_kib: u32) -> Found? {
   parse_stat(try unless_hidden(folder, () => io.read("{folder}/stat")), page_kib)
-}
-
-// Returns none if what's being read has vanished, or belongs to a user who keeps it private.
-pub fn unless_hidden<T: Owned>(folder: Path, look: fn() -> T fails io.Error) -> T? {
-  look() catch e {
-    // Linux fails with ESRCH, which arrives as :other, if the process exits during the read.
-    if e.reason is :missing | :denied or (e.reason is :other and not io.exists(folder)) {
-      return none
-    }
-
-    fail e
-  }
 }
 
 const ms_per_tick = 10  // Linux's USER_HZ is 100, however the kernel is configured.
@@ -190,24 +178,14 @@ fn descriptors(folder: Path) -> List<Descriptor> {
 
 // Returns none before Linux 5.14, whose fdinfo has no inode number.
 fn parse_fdinfo(info: [u8]) -> Descriptor? {
-  access: Access = match (try fdinfo_number(info, "flags:", 8)) % 4 {
+  access: Access = match (try labeled_number(info, "flags:", 8)) % 4 {
     0 => :read
     1 => :write
     else => :other
   }
 
-  inode = try Size.of(try fdinfo_number(info, "ino:", 10))
-  Descriptor { mount: try fdinfo_number(info, "mnt_id:", 10), inode, access }
-}
-
-fn fdinfo_number(info: [u8], label: Str, radix: u8) -> Int? {
-  require radix is 8 | 10
-
-  for line in info.split('\n') {
-    if line.strip_prefix(label) is some(value) { return value.trim().parse_digits(radix) }
-  }
-
-  none
+  inode = try Size.of(try labeled_number(info, "ino:"))
+  Descriptor { mount: try labeled_number(info, "mnt_id:"), inode, access }
 }
 
 // No table of mounts lists the file system for pipes, so this makes a pipe and sees where it is.
