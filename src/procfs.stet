@@ -115,50 +115,60 @@ fn read_stat(folder: Path, page_kib: u32) -> Found? {
 
 const ms_per_tick = 10  // Linux's USER_HZ is 100, however the kernel is configured.
 
-// Parses /proc/PID/stat, and returns none for a process that's being removed.
-fn parse_stat(stat: [u8], page_kib: u32) -> Found? {
-  // The name is in parentheses, and may itself have parentheses, spaces and newlines.
-  (head, some(tail)) = stat.cut_last(')') else fail bad_stat()
+// The parts of /proc/PID/stat. `rest` has the fields after the name.
+data Stat { pid: [u8], name: [u8], rest: List<[u8]> }
+
+// The name is in parentheses, and may itself have parentheses, spaces and newlines.
+fn split_stat(line: [u8]) -> Stat {
+  (head, some(tail)) = line.cut_last(')') else fail bad_stat()
   (pid, some(name)) = head.cut('(') else fail bad_stat()
-  fields = tail.words().list()
-  state = fields.first() else fail bad_stat()
-  if state == "X" { return none }
-
-  Found {
-    parent_pid: field(fields, 4),
-    process: Process {
-      pid: size(pid.trim().parse_digits(10)),
-      started: field(fields, 22),
-      parent: 0,
-      name: name.utf8_lossy(),
-      cpu_ms: size((field(fields, 14) + field(fields, 15)) * ms_per_tick),
-      waited_ms: size((field(fields, 16) + field(fields, 17)) * ms_per_tick),
-      memory_kib: size(field(fields, 24).checked_mul(page_kib)),
-      is_stopped: state == "T",
-    },
-    has_thread_ended: state == "Z",
-
-    // A process whose main thread has ended looks like a zombie while its other threads run on.
-    is_zombie: state == "Z" and field(fields, 20) <= 1,
-  }
+  Stat { pid: pid.trim(), name, rest: tail.words().list() }
 }
 
 // Fields are numbered as in proc(5), where the first after the name is 3.
-fn field(fields: [[u8]], number: u8) -> Size {
-  digits = fields.get(Int(number) - 3) else fail bad_stat()
+fn Stat.field(self, number: u8) -> Size {
+  digits = @rest.get(Int(number) - 3) else fail bad_stat()
   size(digits.parse_digits(10))
 }
 
 fn size(number: Int?) -> Size { Size.of(number else fail bad_stat()) else fail bad_stat() }
 fn bad_stat() -> error.Error { error.other("a process's stat file isn't in Linux's format") }
 
-// Whether this program ignores a signal, as it may have been told to when it started.
+// Returns none for a process that's being removed.
+fn parse_stat(line: [u8], page_kib: u32) -> Found? {
+  parts = split_stat(line)
+  state = parts.rest.first() else fail bad_stat()
+  if state == "X" { return none }
+
+  Found {
+    parent_pid: parts.field(4),
+    process: Process {
+      pid: size(parts.pid.parse_digits(10)),
+      started: parts.field(22),
+      parent: 0,
+      name: parts.name.utf8_lossy(),
+      cpu_ms: size((parts.field(14) + parts.field(15)) * ms_per_tick),
+      waited_ms: size((parts.field(16) + parts.field(17)) * ms_per_tick),
+      memory_kib: size(parts.field(24).checked_mul(page_kib)),
+      is_stopped: state == "T",
+    },
+    has_thread_ended: state == "Z",
+
+    // A process whose main thread has ended looks like a zombie while its other threads run on.
+    is_zombie: state == "Z" and parts.field(20) <= 1,
+  }
+}
+
+// Whether this program ignores a signal, as it may have been told to when it started. It's for
+// SIGTSTP, which `signals.ignored_at_start` can't ask about.
 pub fn is_ignoring(signal: SignalKind) -> Bool {
   require signal.number <= 31
 
-  stat = unless_hidden("/proc/self", () => io.read("/proc/self/stat")) else return false
-  (_, some(tail)) = stat.cut_last(')') else fail bad_stat()
-  ((field(tail.words().list(), 33) >> (signal.number - 1)) & 1) == 1
+  line = unless_hidden("/proc/self", () => io.read("/proc/self/stat")) else return false
+
+  // Field 33 is "sigignore". It has a bit for each of signals 1 to 31, from the lowest.
+  ignored = split_stat(line).field(33)
+  ((ignored >> (signal.number - 1)) & 1) == 1
 }
 
 type Access = read | write | other

@@ -45,6 +45,15 @@ test "a stat line is read whatever the name holds" {
   expect parse_stat("12 (cat) S 10", 4) fails error.Error { .. }
 }
 
+test "a signal is ignored if its bit is set in field 33" {
+  expect not is_ignoring(:tstp)
+  io.make_folders("/proc/self")
+  for (mask, expected) in [(1 << 19, true), ((1 << 31) - 1 - (1 << 19), false)] {
+    io.save("/proc/self/stat", stat(99, "a) (b", 10).trim() + " 0 0 0 0 0 0 0 {mask} 0\n")
+    expect is_ignoring(:tstp) == expected
+  }
+}
+
 test "a zombie has exited, unless it has other threads" {
   spawn(10, "sh", 1)
   spawn(12, "cat", 10, "Z")

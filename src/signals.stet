@@ -41,6 +41,9 @@ fn fatal_signals() -> List<SignalKind> {
 
 // A queue would catch even a signal that we were told to ignore, as Ctrl-C is after a script's `&`.
 // `Signals.catch` leaves those out.
+//
+// It won't take SIGTSTP, so that's left to `procfs.is_ignoring`. Nor can that one serve here, since
+// it needs /proc, and a replay or an export has to keep ignoring these even where there's none.
 fn ignored_at_start() -> List<SignalKind> {
   :held(level, caught) = Signals.catch(ignorable, false, 0) else return []
   _ = Signals.release(level, false)
