@@ -161,7 +161,7 @@ fn number_twins(processes: Tree, kept: [Kept], version: Version) -> List<Size> {
   }
 
   var twins: List<Size> = [kept[0].twin else 0]  // The shell has no siblings.
-  twins.reserve(processes.size)
+  twins.reserve(processes.size - 1)
   for at in 1..processes.size {
     twins.push(reserve_twin(edit next_twins, processes[at], kept[at].twin))
   }
@@ -190,7 +190,7 @@ fn choose_phrases(processes: Tree, kept: [Kept], twins: [Size]) -> List<Phrase> 
   }
 
   var chosen: List<Phrase> = [kept[0].phrase else phrases.theme]
-  chosen.reserve(processes.size)
+  chosen.reserve(processes.size - 1)
   for at in 1..processes.size {
     process = processes[at]
     chosen.push(kept[at].phrase else chosen[process.parent].varied(process.name, twins[at]))
