@@ -43,7 +43,7 @@ fn fatal_signals() -> List<SignalKind> {
 // `Signals.catch` leaves those out.
 //
 // It won't take SIGTSTP, so that's left to `procfs.is_ignoring`. Nor can that one serve here, since
-// it needs /proc, and a replay or an export has to keep ignoring these even where there's none.
+// it depends on /proc, which an export and a fast replay don't otherwise need.
 fn ignored_at_start() -> List<SignalKind> {
   :held(level, caught) = Signals.catch(ignorable, false, 0) else return []
   _ = Signals.release(level, false)

@@ -1,5 +1,6 @@
-// Puts off Ctrl-Z, so that the notes can end before the program stops. These words each
-// have one meaning, here and in stage.stet and live.stet:
+// Puts off Ctrl-Z, so that the notes can end before the program stops.
+//
+// Each of these words has one meaning, here and in stage.stet and live.stet:
 // - A *pause* is in the music: every note ends, on a step. A recording keeps its pauses, and a
 //   replay plays them without stopping.
 // - A *stop* is Linux's: the program doesn't run from SIGSTOP until SIGCONT.
