@@ -1,29 +1,45 @@
 # treeplay
 
-An instrument that you play by starting and stopping programs. It follows a shell's descendants on
-Linux, gives each a phrase that varies its parent's, and sends the notes to a synthesizer, as MIDI
-or as text. It records what it saw, so that the performance can be played again, or saved as a MIDI
-file.
+treeplay is an instrument that you play by starting and stopping programs. It follows a shell and its
+descendants on Linux, and gives each process a repeating phrase that varies its parent's. It sends
+the notes to a synthesizer, as MIDI or as text. It also records what it saw, so that you can replay
+the performance or save it as a MIDI file.
 
-## Running it
+## Trying it
 
-`stet build` writes the program to tmp/main. Copy that to your PATH as `treeplay`. This plays a
-shell that runs a pipeline for six seconds, and then prints the same score from the recording:
+Run `stet build`, which writes the program to tmp/main, and copy that to your PATH as `treeplay`. Then
+run these lines in an empty folder. They play a shell that runs a pipeline for six seconds, and then
+print the same score again from the recording:
 
     bash -c 'sleep 1; timeout 6 yes | cat > /dev/null; sleep 1' &
     treeplay play $! take.jsonl --key a --scale dorian --tempo 100
     treeplay replay take.jsonl --fast
 
-To perform, run `echo $$` in the shell that you'll type in. In another terminal, give that pid to
-`treeplay play`, and send its output to [your synthesizer](#reaching-a-synthesizer). It plays until
-that shell exits or you press Ctrl-C. It won't overwrite a file. Without `--fast`, a replay is
-printed in time. treeplay leaves itself out of the family, but given its own pid, it plays as the
-shell.
+The score begins like this. Your pids will differ, and your notes may, since they follow what the
+processes really do.
 
-Ctrl-Z ends the notes of a performance or a timed replay, and then suspends it. After `fg` it goes
-on, on the beat. For that, treeplay may send signals. The only one that it sends is SIGSTOP, to
-itself. Where Linux wouldn't stop `sleep`, since there's no shell to type `fg` in, treeplay plays
-straight through Ctrl-Z. That's so when it's a terminal's own command, as under `ssh -t`.
+    0 on 1 69 68 369 bash
+    0 on 2 86 68 372 sleep
+    300 off 2 86
+    300 on 2 88 56 372 sleep
+    600 off 1 69
+
+The first line says that at 0 milliseconds, voice 1 starts the pitch 69 at velocity 68, for the
+process 369, which is `bash`. The last line ends that note. treeplay makes no sound itself, so to hear
+the notes, send them to [a synthesizer](#reaching-a-synthesizer).
+
+## Performing
+
+1. Run `echo $$` in the shell that you'll type in, to get its pid.
+2. In another terminal, run `treeplay play PID take.jsonl` with that pid. The recording, or *take*,
+   needs a new name, since treeplay won't overwrite a file.
+3. Start and stop programs in the first shell.
+4. To finish, exit that shell, or press Ctrl-C in treeplay's terminal.
+
+To take a break, press Ctrl-Z in treeplay's terminal. It ends the notes within two sixteenths, and
+then stops. After `fg` it goes on, on the beat.
+
+These options choose the music, and are saved in the recording:
 
 | Option of `play` | Values | Default |
 |-|-|-|
@@ -32,20 +48,56 @@ straight through Ctrl-Z. That's so when it's a terminal's own command, as under 
 | `--scale` | minor-pentatonic, major-pentatonic, major, minor, dorian, blues, whole-tone | minor-pentatonic |
 | `--voices` | 1 to 16, counting the shell | 8 |
 
-These three aren't recorded, so a take can be replayed on other equipment:
+Every command exits with 1 for a failure, and with 2 for a wrong option.
 
-| Option of `play` and `replay` | Values | Default |
-|-|-|-|
-| `--output` | text, midi, hex. midi can't go to a terminal | text |
-| `--channels` | one to sixteen MIDI channels from 1 to 16, as in `3,16`. It needs midi or hex | 1 to 9, and 11 to 16 |
-| `--range` | the instrument's lowest and highest MIDI pitches, from 0 to 127, as in `48-72`. It covers at least twelve, and needs midi or hex | `0-127` |
+## What you hear
 
-It exits with 1 for a failure, and 2 for a wrong option. A damaged recording is played up to the
-damage, and that's then reported.
+treeplay takes a *reading* of the processes for every *step*, which is a sixteenth note. Each reading
+is taken during the step before, so what you do is heard within two steps.
+
+- **The shell** plays a theme that's a bar long, even if you do nothing.
+- **A program that you start** plays its parent's phrase with three notes moved, and enters at another
+  point of the bar. The same name under the same parent gives the same phrase, but two that run at
+  once, called *twins*, are varied separately.
+- **Using the processor** makes a voice louder, and fills in more of its phrase. It plays 3 notes a bar
+  when it's idle, and all 16 at a full core or more. Brief commands in a loop count toward the process
+  that waits for them.
+- **Using memory** lowers a phrase, by an octave at each of 2 MiB, 16 MiB, 128 MiB and 1 GiB.
+- **Programs that are joined by a pipe** take turns, a bar each, and keep those bars while they stay
+  joined. Each opens with the last half of its partner's phrase, and closes with its own.
+- **When a program stops or exits,** its note ends at the next reading.
+- **When a process runs another program by `exec`,** it takes that program's phrase, and its
+  descendants vary the new phrase. Only the shell keeps its theme.
+- **When the voices run out,** a newcomer is *folded* into its nearest ancestor that has one. That
+  voice takes on its load, memory and pipes, and gets louder. When voices come free, the lowest goes
+  to the process that's fewest generations from the shell, then to the one that started first, and
+  then to the first in the reading.
+
+treeplay leaves itself out of the family. But if you give it its own pid, it plays as the shell.
+
+## Replaying
+
+`treeplay replay take.jsonl` plays a recording again, in time, and Ctrl-C and Ctrl-Z work as they do
+in a performance. With `--fast`, it prints the whole score without waiting. If the recording is
+damaged, treeplay plays it up to the damage, and then reports that.
+
+A recording has a line of JSON for the settings, and one for each reading. At the default tempo, it
+grows by about 4.5 MB an hour for each process. New recordings are version 4, and earlier ones replay
+as they were performed. To hear an old one by today's rules, put `"version":4` in its first line,
+though versions 1 and 2 have no record of their brief commands' time.
 
 ## Reaching a synthesizer
 
-Redirect `--output midi` to a MIDI device:
+These options choose the output of `play` and `replay`. They aren't recorded, so you can replay a take
+on other equipment. `--channels` and `--range` need midi or hex, and midi can't go to a terminal.
+
+| Option | Values | Default |
+|-|-|-|
+| `--output` | text, midi, hex | text |
+| `--channels` | one to sixteen MIDI channels from 1 to 16, as in `3,16` | 1 to 9, and 11 to 16 |
+| `--range` | the instrument's lowest and highest MIDI pitches, from 0 to 127, covering at least twelve, as in `48-72` | `0-127` |
+
+You can redirect `--output midi` to a MIDI device:
 
     treeplay play PID take.jsonl --output midi > /dev/snd/midiC1D0
 
@@ -87,23 +139,6 @@ over the format's 268,435,455 ticks, which is 16 days at the default tempo. Afte
 the file has what came before, with every note ended, and the damage is reported. An export that's
 interrupted, or whose write fails, leaves no partial take.mid.
 
-## What you hear
-
-It takes a reading for every *step*, which is a sixteenth note. Each is taken during the step
-before, so what you do is heard within two steps.
-
-| When you | You hear |
-|-|-|
-| do nothing | the shell's theme, a bar long |
-| start a program | its parent's phrase, entering at another point of the bar, with three notes moved. The same name under the same parent gives the same phrase, but two that run at once are varied separately |
-| `exec` another program | that program's phrase, and its descendants' variations of it. The shell keeps its theme |
-| use the processor | more of the phrase, from 3 notes a bar when idle to 16 at a full core, and louder |
-| run brief commands in a loop | their processor use, in the voice of the process that waits for them |
-| use memory | the phrase drop an octave at each of 2 MiB, 16 MiB, 128 MiB and 1 GiB |
-| join programs with a pipe | them take a bar each in turn, and keep those bars while they stay joined. Each opens with the last half of its partner's phrase, and closes with its own |
-| stop or end a program | its note end at the next reading |
-| run out of voices | the nearest sounding ancestor take on the newcomer's load, memory and pipes, and get louder |
-
 ## What it prints
 
 By default each line is an event, and is printed when it's due:
@@ -122,57 +157,68 @@ prints each message as a line, after its milliseconds:
     0 90 48 44
     500 80 48 40
 
-A recording is a line of JSON for the settings, and one for each reading. It grows by about 4.5 MB
-an hour for each process, at the default tempo. New recordings are version 4, and earlier ones replay
-as they were performed. Change an old one's first line to `"version":4` to hear it by today's rules,
-though versions 1 and 2 have no record of their brief commands' time.
-
 ## Limits
 
+### What you're likely to meet
+
+- An idle voice plays little of its phrase, and it's only the whole phrase that differs from its
+  parent's. So idle twins, or a call and its answer, can sound alike. Twins are varied independently,
+  so two may even draw the same phrase.
+- Pipes are only seen on Linux 5.14 or later.
+- A terminal sends Ctrl-Z to the whole pipeline, so a synthesizer that's in it only reads the endings
+  if it keeps running. If its pipe is full, treeplay doesn't stop until they've been printed.
+- A child's unheard processor time all arrives at one reading, where more than a core counts as one.
+- A large family makes readings slow. At the default tempo, following 500 processes took a quarter of
+  a core, and with 3,000 every other step was skipped. Other processes on the machine cost time too,
+  as do the family's open files.
 - If a reading isn't ready for its step, the music skips to the next eighth note, so the beat never
-  slips. At the default tempo, following 500 processes took a quarter of a core, and with 3,000 every
-  other step was skipped. Other processes on the machine cost time too, as do the family's open files.
-- Slow readings thin the music, lengthen live notes and can silence an idle pipeline. With a reading
-  at every fourth step, an idle `cat | grep x` falls silent. Idle voices without pipes are still
-  heard, as long as readings take under a beat.
-- If Linux wakes treeplay late, a step is still played up to half a step late, and else skipped.
-- Some events can't be skipped: endings, and those whose reading was being saved when the disk
-  stalled. If they miss their step they're printed at a later one, and still show the time when they
+  slips. So slow readings thin the music, lengthen live notes and can silence an idle pipeline. With a
+  reading at every fourth step, an idle `cat | grep x` falls silent. Idle voices without pipes are
+  still heard, as long as readings take under a beat.
+
+### When the machine is busy or stalled
+
+- If Linux wakes treeplay late, it still plays a step up to half a step late, and otherwise skips it.
+- Endings can't be skipped, and nor can the events whose reading was being saved when the disk
+  stalled. If they miss their step, they're printed at a later one, and still show the time when they
   were due.
 - A replay skips nothing. If it's held up, it carries on from where it was, a whole number of beats
   later. Its lines still show the times at which they were performed.
+- Notes ring on while the disk or /proc is stalled, but Ctrl-Z or a fatal signal still ends them. If a
+  write is stuck a second after a fatal signal, treeplay says so, and the recording may have one
+  unplayed reading.
+
+### Signals
+
 - treeplay ends its notes when the shell exits, when something fails, and at a signal that ends a
-  program, however often that's sent. It can't after SIGKILL, SIGSTKFLT, signals 32 and 33, or a
+  program, however often that's sent. It can't do so after SIGKILL, SIGSTKFLT, signals 32 and 33, or a
   signal for a crash (SIGABRT, SIGBUS, SIGFPE, SIGILL, SIGSEGV, SIGSYS or SIGTRAP). Nor can it if the
   synthesizer has stopped reading. Whatever it's stuck on, it exits 5 seconds after the signal.
 - SIGSTOP can't be caught, and nor can SIGTTIN or SIGTTOU here, so after those the notes ring until
   treeplay is continued. A step that it was in the middle of printing comes out then, even off the
   beat.
-- A SIGCONT that comes in the instant before treeplay stops itself is missed, so it needs another. It
-  also stops, where `sleep` wouldn't, if its shell exits in that instant or if it was started with
-  SIGTSTP blocked.
+- To stop at Ctrl-Z, treeplay needs the right to send signals. The only one that it sends is SIGSTOP,
+  to itself.
+- Where there's no shell to type `fg` in, Linux wouldn't stop `sleep`, and treeplay too plays straight
+  through Ctrl-Z. That's so when it's a terminal's own command, as under `ssh -t`.
+
+### Rare cases
+
+- Ctrl-Z stops treeplay where it wouldn't stop `sleep` in two cases: if treeplay was started with
+  SIGTSTP blocked, or if its shell exits in the instant before it stops itself. A SIGCONT that comes in
+  that instant is missed, so it needs another.
 - treeplay only stops at Ctrl-Z if /proc shows the shell that could continue it. So it plays on if that
   shell is outside its PID namespace, or is hidden from it. If the shell isn't its ancestor, finding
   it among thousands of processes can take more than two steps. The search reads only `status` files,
   which a process that's stuck in `exec` doesn't stall. If one did stall, Ctrl-Z would wait for it.
-- A terminal sends Ctrl-Z to the whole pipeline, so a synthesizer that's in it only reads the endings
-  if it keeps running. If its pipe is full, treeplay doesn't stop until they've been printed.
-- Notes also ring while the disk or /proc is stalled, but Ctrl-Z or a fatal signal still ends them.
-  If a write is stuck a second after a fatal signal, treeplay says so, and the recording may have
-  one unplayed reading.
 - The readings don't say who waited for a process that has left the family. treeplay takes it to be
   its nearest ancestor that's left, by that reading or the next. If it wasn't, as with an orphan, that
   ancestor's brief commands may go unheard for those two readings, and time can be heard twice. Say
   that a busy process exits, its parent exits without waiting, and a subreaper above their living
   grandparent collects it. The idle subreaper then swells.
-- A child's unheard time all arrives at one reading, where more than a core counts as one.
-- It's a child's whole phrase that differs from its parent's, and an idle voice plays little of it. So
-  idle twins, or a call and its answer, can sound alike. Twins are varied independently, so two may
-  even draw the same phrase.
 - An export is built in memory, and then written to a hidden file beside its name. SIGKILL or a power
   cut can leave that file behind. On a disk that has neither hard links nor an exclusive rename, such
   as some shared folders, an export could replace a file that's created in the instant before it.
-- Pipes are seen on Linux 5.14 or later.
 
 ## What's proved, and what's tested
 
@@ -196,7 +242,7 @@ These are proved of the score, for any readings:
 - Events are in order of time. For a suspended replay of version 1, that's only tested.
 - A note is played by the process that has its voice. Its octave follows the total memory of that
   process and those folded into it, leaving out any that are stopped. A process with no voice is
-  *folded* into its nearest ancestor that has one. The sizes at which the octave drops are only tested.
+  folded into its nearest ancestor that has one. The sizes at which the octave drops are only tested.
 
 These are proved of the MIDI messages, in a performance, a replay or an export. Their velocities,
 times and bytes are only tested.
@@ -233,7 +279,7 @@ These are proved of single parts of the program. How the parts are put together 
   pause or a close, unless that fails.
 - At Ctrl-Z, treeplay only agrees to stop once every note in the score has ended. That it does stop
   then, and how soon, is only tested.
-- A reading's JSON reads back unchanged, as do the settings.
+- A reading's JSON reads back unchanged, as do a recording's version and settings.
 - In a MIDI file, the gap between two events is written in the fewest bytes, and reads back unchanged.
 
 The compiler checks that the code that turns readings into events and messages can't use the clock,
@@ -241,27 +287,30 @@ files or the system's random numbers. It also checks that the only way to write 
 it under a free name, so none is overwritten (but see Limits), and that only src/suspension.stet
 sends signals.
 
-Everything else is only tested:
+Everything else is only tested. A *module's tests* are beside it in src/. The *scenes* in src/scenes/
+run the whole program on a simulated machine and clock, and the scripts in test/ run the built program
+on Linux itself.
 
-| What | Where |
-|-|-|
-| That each process plays the notes described above, twins differ and pipes answer | src/*.tests |
-| That processor time is heard once, by its process or by the one that waited for it | src/procfs.tests against a model, src/ledger.tests and src/main.tests |
-| That Ctrl-Z stops it within two steps, even in a stall, and changes only endings | src/main.tests, and test/live.py with real signals |
-| That Ctrl-Z stops it just where it stops `sleep` | test/job_control.py against Linux itself, src/job_control.tests and src/main.tests |
-| That samples go on without a thread | src/procfs.tests |
-| Reading /proc | src/procfs.tests, and test/live.py with real processes |
-| That every event is printed, in the right form | src/main.tests and test/live.py |
-| When each line is printed, also after a suspension or a stalled disk | src/main.tests, on a simulated clock |
-| That readings that take under a beat leave idle voices without pipes heard, and on the beat | src/stage.tests |
-| That the notes end at each signal, even in a stall, and at a full disk or a damaged recording | src/main.tests, and test/live.py for some real signals |
-| That a finished recording survives a power cut | src/main.tests |
-| That a replay matches its performance byte for byte | src/main.tests and test/live.py |
-| That messages follow the score's lines, and are the same in a performance, its replay and its export | src/midi.tests, and src/main.tests against a model |
-| Which ranges are refused, and that a range isn't recorded | src/pitch_range.tests and src/main.tests |
-| An export's bytes, and that it's written whole or not at all | src/midi_file.tests, src/main.tests and test/midi.py |
-| That a named pipe's reader gets the endings at a terminal's Ctrl-Z | test/midi.py. No real synthesizer or sequencer has been tried |
-| That a kept recording's score never changes | test/kept_scores.py |
+| What is tested | Module's tests | Scenes | Scripts |
+|-|-|-|-|
+| Each process plays the notes described above, twins differ and pipes answer. | band, family, duets and others | scores | live.py |
+| Processor time is heard once, by its process or by the one that waited for it. | ledger, and procfs against a model | scores, performances | |
+| /proc is read correctly, even without a thread for it. | procfs | | live.py |
+| Every event is printed, in the right form. | | scores, replays | live.py |
+| Each line is printed on time, also after a stop or a stalled disk. | | timing, ctrl_z | |
+| Readings that take under a beat leave idle voices without pipes heard, and on the beat. | stage | | |
+| The notes end at each signal, even in a stall, and at a full disk or a damaged recording. | | fatal_signals, performances, replays | live.py, for some signals |
+| Ctrl-Z stops treeplay within two steps, even in a stall, and changes only endings. | | ctrl_z | live.py |
+| Ctrl-Z stops treeplay just where it stops `sleep`, apart from the rare cases above. | job_control | ctrl_z | job_control.py |
+| A finished recording survives a power cut. | | performances | |
+| A replay matches its performance byte for byte. | | performances | live.py |
+| A kept recording's score never changes. | | scores | kept_scores.py |
+| Messages follow the score's lines, and are the same in a performance, its replay and its export. | midi | midi_output, against a model | |
+| Wrong options and ranges are refused, and a range isn't recorded. | main, channels, pitch_range | midi_output | |
+| An export has the right bytes, and is written whole or not at all. | midi_file | exports | midi.py |
+| A named pipe's reader gets the endings at a terminal's Ctrl-Z. | | | midi.py |
+
+No real synthesizer or sequencer has been tried.
 
 A few assumptions are checked at run time, and would end the program with its notes hanging. Each is
 a `panic` in src/, such as that no performance lasts for centuries.
