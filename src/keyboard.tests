@@ -1,13 +1,8 @@
 const duo = Settings { tempo: 120, key: :c, scale: :major, voices: 2 }
 
-fn strike(degree: Degree) -> Cue {
-  :strike(Note {
-    octave: 4,
-    degree,
-    velocity: 80,
-    player: Identity { pid: 1, started: 1 },
-    name: "sh",
-  })
+// In C major and in hex, degree 0 is the pitch 3c, 1 is 3e, and 7 is 48, an octave above 3c.
+pub fn strike(degree: Degree, velocity: Velocity = 0x50) -> Cue {
+  :strike(Note { octave: 4, degree, velocity, player: Identity { pid: 1, started: 1 }, name: "sh" })
 }
 
 fn brief(events: [Event]) -> Text {

@@ -1,13 +1,6 @@
 import codec
-import ./keyboard { Cue, Keyboard, Note }
-import ./music { Degree }
-import ./readings { Identity }
+import ./keyboard { Cue, Keyboard, strike }
 import ./samples { c_major }
-
-// Degree 0 is the pitch 3c, 1 is 3e, and 7 is 48, an octave above 3c.
-fn strike(degree: Degree, velocity: Velocity = 0x50) -> Cue {
-  :strike(Note { octave: 4, degree, velocity, player: Identity { pid: 1, started: 1 }, name: "sh" })
-}
 
 // Plays four voices, and returns the messages of each step and then of the ending.
 fn mixed(list: Str, steps: [[Cue; 4]], range: Str = "0-127") -> List<Text> {
